@@ -1,0 +1,26 @@
+// What describes a gathering place. A form shows the message that follows each `where`.
+import unicode
+
+pub type PlaceName = Text
+  where not unicode.trim(it).is_empty() and it.char_count() <= 60,
+    "Enter a name of up to 60 characters."
+
+pub type Directions = Text where it.char_count() <= 80, "Keep this to 80 characters."
+
+pub table PlaceKind | label: Str {
+  community         | "Community"
+  school            | "School"
+  shop              | "Shop"
+  food              | "Food and drink"
+  health            | "Health"
+  worship           | "Worship"
+  work              | "Farm and work"
+  recreation        | "Recreation"
+}
+
+pub data PlaceDetails {
+  name: PlaceName,
+  kind: PlaceKind = :community,
+  directions: Directions = "",
+  is_outdoors_only: Bool = false,
+}
