@@ -10,7 +10,7 @@ fn small_town() -> State {
 }
 
 // Returns whether the rules let `user_id` make this edit to `small_town`.
-fn is_allowed(user_id: Str, role: Role = :member, make_edit: fn(edit State)) -> Bool {
+fn is_allowed(user_id: Str, role: Role = :resident, make_edit: fn(edit State)) -> Bool {
   before = small_town()
   var after = copy before, tx = saved_state.fake_tx(user_id, Moment.epoch(), role.rank())
   make_edit(edit after)
@@ -21,12 +21,12 @@ fn is_allowed(user_id: Str, role: Role = :member, make_edit: fn(edit State)) -> 
 test "only a moderator can set someone else's name" {
   expect is_allowed("ann", town => town.names.put("ann", "Ann"))
   expect not is_allowed("bo", town => town.names.put("ann", "Ann"))
-  expect is_allowed("mo", :staff, town => town.names.put("ann", "Ann"))
+  expect is_allowed("mo", :moderator, town => town.names.put("ann", "Ann"))
 }
 
 test "only a moderator changes the places, and never deletes one" {
   id = each("library", "diner")
-  expect is_allowed("mo", :staff, town => town.places.put(id, place_named("Diner")))
+  expect is_allowed("mo", :moderator, town => town.places.put(id, place_named("Diner")))
   expect not is_allowed("ann", town => town.places.put(id, place_named("Diner")))
   expect not is_allowed("mo", :admin, town => town.places.remove("library"))
 }

@@ -3,18 +3,16 @@ import ../../src/account
 import ./layout { Field, Layout }
 
 view AccountScreen() at "/account" in Layout {
-  live is_staff = await Server.account.is_staff()
+  live name = await Server.account.my_name()
   var is_changed = false
 
   <title>"Your account"</title>
-  <nav class="row">
-    <a href="/">"Back"</a>
-    if @is_staff { <a href="/people">"People"</a> }
+  <header>
+    <hgroup><h1>"Your account"</h1><p>"You're signed in as {@name}."</p></hgroup>
     <button on.click={Server.sign_out("/")}>"Sign out"</button>
-  </nav>
-  <h1>"Your account"</h1>
+  </header>
   <form
-    class="card"
+    class="card short-form"
     on.submit={
       @is_changed = false
       await Server.account.change_password(form)
