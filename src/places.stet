@@ -1,4 +1,7 @@
 // The town's gathering places, which moderators look after.
+import calls { Edit, Seen }
+import unicode
+import server/backend { Staff, Tx }
 import ../share/place { PlaceDetails }
 import ./access
 import ./state { State }
@@ -11,4 +14,41 @@ fn shown(id: Str, saved: state.Place) -> Place {
 
 export query list(db: State) -> List<Place> by anyone {
   access.places(db).map(((id, saved)) => shown(id, saved))
+}
+
+export mutation add(_: Staff, edit db: State, edit tx: Tx, details: PlaceDetails) -> Text {
+  id = tx.new_id()
+  check_name_is_free(db, id, details.name)
+  db.places.insert(id, state.Place { details })
+  id
+}
+
+export mutation update(
+  _: Staff,
+  edit db: State,
+  id: Text,
+  change: Edit<PlaceDetails>,
+) -> PlaceDetails {
+  saved = access.place(db, id)
+  details = change.over(saved.details)
+  check_name_is_free(db, id, details.name)
+  db.places.put(id, state.Place { ..saved, details })
+  details
+}
+
+export mutation set_retired(_: Staff, edit db: State, seen: Seen<Place>, is_retired: Bool) {
+  id = seen.value.id
+  saved = access.place(db, id)
+  seen.check_unchanged(shown(id, saved))
+  db.places.put(id, state.Place { ..saved, is_retired })
+}
+
+fn check_name_is_free(db: State, id: Str, name: Str) {
+  (holder_id, holder) = db.places.find(it => it.name, unicode.name_key(name)) else return
+  if holder_id == id { return }
+  if holder.is_retired {
+    fail calls.invalid("A retired place has that name. You can restore it.", field: "name")
+  }
+
+  fail calls.invalid("That place is already listed.", field: "name")
 }

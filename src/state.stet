@@ -1,5 +1,6 @@
 // What the server saves, and the rules that it follows. Rows are held in memory, and each change is
 // synced to a log on disk before the reply is sent.
+import unicode
 import server/members
 import server/saved_state
 import server/store
@@ -12,10 +13,19 @@ pub type UserName = Text
 
 pub data Place { details: PlaceDetails, is_retired: Bool = false }
 
+// This keeps two places from having the same name.
+pub data PlaceIndexes { name: store.Index<Text> }
+
+pub PlaceIndexes is store.Indexes<Text, Place> {
+  fn add_keys(edit self, _id: Text, place: Place) {
+    @name.add_unique(unicode.name_key(place.details.name))
+  }
+}
+
 pub type State {
   // By user id. Show these to others, and not email addresses.
   pub names: store.Table<Text, UserName> = store.Table(),
-  pub places: store.Table<Text, Place> = store.Table(),  // by id
+  pub places: store.Table<Text, Place, store.InMemory, PlaceIndexes> = store.Table(),  // by id
 }
 
 pub State is store.Tables
