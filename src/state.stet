@@ -22,10 +22,27 @@ pub PlaceIndexes is store.Indexes<Text, Place> {
   }
 }
 
+pub type CarrierName = Text
+  where not unicode.trim(it).is_empty() and it.char_count() <= 30,
+    "Enter a name of up to 30 characters."
+
+pub data Carrier { name: CarrierName, is_retired: Bool = false }
+
+pub data CarrierIndexes { name: store.Index<Text> }
+
+pub CarrierIndexes is store.Indexes<Text, Carrier> {
+  fn add_keys(edit self, _id: Text, carrier: Carrier) {
+    @name.add_unique(unicode.name_key(carrier.name))
+  }
+}
+
 pub type State {
   // By user id. Show these to others, and not email addresses.
   pub names: store.Table<Text, UserName> = store.Table(),
-  pub places: store.Table<Text, Place, store.InMemory, PlaceIndexes> = store.Table(),  // by id
+
+  // These are by their own ids.
+  pub places: store.Table<Text, Place, store.InMemory, PlaceIndexes> = store.Table(),
+  pub carriers: store.Table<Text, Carrier, store.InMemory, CarrierIndexes> = store.Table(),
 }
 
 pub State is store.Tables
@@ -51,14 +68,20 @@ pub State is saved_state.Stored {
   // This runs after every change, whichever mutation, job or sign-up made it. If a rule is broken,
   // nothing is saved. Each `proved require` also proves that no mutation ever breaks its rule.
   fn rules(before: State, after: State, edit tx: saved_state.Tx) {
-    State { names, places } = after
+    State { names, places, carriers } = after
     is_moderator = tx.role >= Role.moderator.rank()
 
     only_own_name = names.all_changes(before.names, (member_id, _, _) => member_id == tx.user_id)
     tx.guard_rule("only a moderator can set someone else's name", only_own_name or is_moderator)
 
-    town_is_moderated =
-      places.all_changes(before.places, (_, _, place) => is_moderator and place is not none)
+    town_is_moderated = places.all_changes(
+      before.places,
+      (_, _, place) => is_moderator and place is not none,
+    )
+      and carriers.all_changes(
+        before.carriers,
+        (_, _, carrier) => is_moderator and carrier is not none,
+      )
     kept_town = tx.keeps_rule(
       "only a moderator changes the town's lists, and never deletes from them",
       town_is_moderated,

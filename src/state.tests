@@ -6,6 +6,7 @@ fn place_named(name: Str) -> Place { Place { details: PlaceDetails { name } } }
 fn small_town() -> State {
   var town = State {}
   town.places.insert("library", place_named("Library"))
+  town.carriers.insert("summit", Carrier { name: "Summit" })
   town
 }
 
@@ -29,4 +30,11 @@ test "only a moderator changes the places, and never deletes one" {
   expect is_allowed("mo", :moderator, town => town.places.put(id, place_named("Diner")))
   expect not is_allowed("ann", town => town.places.put(id, place_named("Diner")))
   expect not is_allowed("mo", :admin, town => town.places.remove("library"))
+}
+
+test "only a moderator changes the carriers, and never deletes one" {
+  id = each("summit", "prairie")
+  expect is_allowed("mo", :moderator, town => town.carriers.put(id, Carrier { name: "Prairie" }))
+  expect not is_allowed("ann", town => town.carriers.put(id, Carrier { name: "Prairie" }))
+  expect not is_allowed("mo", :admin, town => town.carriers.remove("summit"))
 }

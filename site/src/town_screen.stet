@@ -1,10 +1,13 @@
 // The moderators' lists. Anyone else is refused, and gets the error page.
+import ../../src/carriers
 import ../../src/places
+import ./carriers_section { CarriersSection }
 import ./layout { Layout }
 import ./places_section { PlacesSection }
 
 view TownScreen() at "/town" in Layout {
   live all_places = await Server.places.list()
+  live all_carriers = await Server.carriers.list()
 
   <title>"Places and carriers"</title>
   <header>
@@ -17,5 +20,6 @@ view TownScreen() at "/town" in Layout {
   </header>
   <div class="columns">
     <PlacesSection all={@all_places}/>
+    <CarriersSection all={@all_carriers}/>
   </div>
 }

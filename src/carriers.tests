@@ -1,0 +1,58 @@
+import tasks
+import test_tabs { css }
+import server/scenarios { TestClient }
+import ./account { joined, signed_in }
+import ./main { play }
+
+with scenarios
+
+pub fn set_carrier_retired(moderator: TestClient, id: Str, is_retired: Bool) {
+  listed = moderator.send(Server.carriers.list()).first_where(it => it.id == id) else never
+  moderator.send(Server.carriers.set_retired(Seen.of(listed), is_retired))
+}
+
+test "a moderator lists, renames, retires and restores a carrier" with test_tabs {
+  play(() => {
+    tab = signed_in("admin").open_tab("/town")
+    for name in ["Summit", "Prarie", "summit "] {
+      tab.type("New carrier", name)
+      tab.click("Add carrier")
+    }
+
+    expect tab.is_visible("That carrier is already listed.")
+    tab.click("Retire Summit")
+    expect tab.is_visible("Retired")
+
+    tab.click("Rename Prarie")
+    tab.type("Carrier's name", "Summit")
+    tab.click("Save")
+    expect tab.is_visible("A retired carrier has that name. You can restore it.")
+    tab.type("Carrier's name", "Prairie")
+    tab.click("Save")
+    expect tab.texts(css(".carrier-name")) == ["Prairie", "Summit"]
+
+    tab.click("Restore Summit")
+    expect not tab.is_visible("Retired")
+  })
+}
+
+test "a carrier that's added several times at once is listed once" {
+  play(() => {
+    admin = signed_in("admin")
+    replies = tasks.map_index(4, _ => admin.post_call(Server.carriers.add("Summit")))
+    expect replies.count(reply => reply.contains("That carrier is already listed.")) == 3
+    expect admin.send(Server.carriers.list()).size == 1
+  })
+}
+
+test "residents can't change the carriers" {
+  play(() => {
+    (admin, ann) = (signed_in("admin"), joined("ann"))
+    id = admin.send(Server.carriers.add("Summit"))
+    seen = Seen.of(admin.send(Server.carriers.list())[0])
+    expect ann.send(Server.carriers.add("Mine")) fails e and e.kind is :forbidden
+    expect ann.send(Server.carriers.rename(id, Edit.of("Summit", "Mine"))) fails e
+      and e.kind is :forbidden
+    expect ann.send(Server.carriers.set_retired(seen, true)) fails e and e.kind is :forbidden
+  })
+}
