@@ -2,7 +2,11 @@
 // user themselves.
 import calls
 import unicode
-import ./state { Carrier, Place, State }
+import server/backend { User }
+import ../share/coverage { Square, Tally, tally_of }
+import ./state { Carrier, Place, Report, SquareKey, State }
+
+// ## The town
 
 // Anyone may see the places. They come in order of name, each with its id.
 pub fn places(db: State) -> List<(Text, Place)> {
@@ -20,4 +24,25 @@ pub fn carriers(db: State) -> List<(Text, Carrier)> {
 
 pub fn carrier(db: State, id: Str) -> Carrier {
   db.carriers.get(id) else fail calls.not_found("There's no such carrier.")
+}
+
+// ## Reports
+
+// Anyone may see how many calls worked and failed.
+pub fn tally(db: State, square: Square) -> Tally {
+  tally_of(db.reports.all().under(SquareKey(square)).values().map(report => report.call.outcome))
+}
+
+pub fn own_report(db: State, user: User, square: Square) -> Report? {
+  db.reports.get((SquareKey(square), user.id))
+}
+
+// These come without names, since where someone tests hints at where they spend the week.
+pub fn neighbors_reports(db: State, user: User, square: Square) -> List<Report> {
+  rows = db.reports.all().under(SquareKey(square)).to_list()
+  rows.filter_map((((_, tester_id), report)) => if tester_id != user.id {
+    some(copy report)
+  } else {
+    none
+  })
 }

@@ -4,16 +4,19 @@ import server/two_worlds
 import ./account { joined, signed_in }
 import ./main { play }
 import ./people { invited }
+import ./places { add_place }
+import ./small_town { report, square_at }
+import ./carriers
 
-// This fails if a user can see or change what's another's, or use what's only for staff. It finds
-// each export by itself, so keep it when you replace the example. If the app is meant to share
-// something, list that here.
+// This fails if a user can see or change what's another's, or use what's only for moderators. It
+// finds each export by itself.
 test "each route keeps users apart" with scenarios {
   set_time_limit(5m)
   access_test.run(play, set_up_users, [
     :shared("/_calls/account/join"),
     :shared("/_calls/reset/*"),
     :shared("/_calls/places/list"),
+    :shared("/_calls/reports/in_square"),
   ])
 }
 
@@ -46,6 +49,13 @@ fn set_up_users(name: Str) -> Customer {
   expect signed_out.post("/_calls/sign_out", "").status() == 204
   ((clerk, _), (leaver, leaver_id)) =
     (invited("clerk-{name}", :moderator), invited("left-{name}", :moderator))
+
+  // Places and carriers are public, so theirs mustn't have the user's name in them.
+  number = access_test.names.find(name) else never
+  carrier_id = admin.send(Server.carriers.add("Carrier {number}"))
+  square = square_at(add_place(admin, "Place {number}"), :indoors, carrier_id)
+  report(user, square, :worked)
+
   Customer {
     people: [user],
     staff: [copy admin, copy clerk],  // They may see every user's data.

@@ -4,7 +4,9 @@ import unicode
 import server/members
 import server/saved_state
 import server/store
+import ../share/coverage { Spot, Square }
 import ../share/place { PlaceDetails }
+import ../share/test_call { TestCall, has_begun }
 import ./roles { Role }
 
 // A form shows the message that follows each `where`.
@@ -36,6 +38,25 @@ pub CarrierIndexes is store.Indexes<Text, Carrier> {
   }
 }
 
+pub data Report { call: TestCall, sent_at: Moment }
+
+// A Square as a key, which can't hold a variant.
+pub data SquareKey { place_id: Text, is_indoors: Bool, carrier_id: Text }
+
+pub SquareKey is Ordered
+
+pub fn SquareKey.new(square: Square) -> SquareKey {
+  claim result.square() == square
+
+  Square { spot, carrier_id } = square
+  SquareKey { place_id: spot.place_id, is_indoors: spot.setting is :indoors, carrier_id }
+}
+
+pub fn SquareKey.square(self) -> Square {
+  spot = Spot { place_id: @place_id, setting: if @is_indoors { :indoors } else { :outdoors } }
+  Square { spot, carrier_id: @carrier_id }
+}
+
 pub type State {
   // By user id. Show these to others, and not email addresses.
   pub names: store.Table<Text, UserName> = store.Table(),
@@ -43,9 +64,21 @@ pub type State {
   // These are by their own ids.
   pub places: store.Table<Text, Place, store.InMemory, PlaceIndexes> = store.Table(),
   pub carriers: store.Table<Text, Carrier, store.InMemory, CarrierIndexes> = store.Table(),
+
+  // The key ends with the tester's id, so there's no room for anyone to be counted twice.
+  pub reports: store.Table<(SquareKey, Text), Report> = store.Table(),
 }
 
 pub State is store.Tables
+
+pub fn State.lists_spot(self, spot: Spot) -> Bool {
+  place = @places.get(spot.place_id) else return false
+  not place.is_retired and (spot.setting is :outdoors or not place.details.is_outdoors_only)
+}
+
+pub fn State.lists_carrier(self, id: Str) -> Bool {
+  @carriers.get(id) is some(carrier) and not carrier.is_retired
+}
 
 pub const database = saved_state.Database<State>.new()
 
@@ -68,7 +101,7 @@ pub State is saved_state.Stored {
   // This runs after every change, whichever mutation, job or sign-up made it. If a rule is broken,
   // nothing is saved. Each `proved require` also proves that no mutation ever breaks its rule.
   fn rules(before: State, after: State, edit tx: saved_state.Tx) {
-    State { names, places, carriers } = after
+    State { names, places, carriers, reports } = after
     is_moderator = tx.role >= Role.moderator.rank()
 
     only_own_name = names.all_changes(before.names, (member_id, _, _) => member_id == tx.user_id)
@@ -87,5 +120,34 @@ pub State is saved_state.Stored {
       town_is_moderated,
     )
     proved require kept_town
+
+    only_own_reports = reports.all_changes(before.reports, ((_, tester_id), _, report) => {
+      tester_id == tx.user_id or (is_moderator and report is none)
+    })
+
+    kept_testers = tx.keeps_rule(
+      "a report is its tester's own, though a moderator may remove it",
+      only_own_reports,
+    )
+    proved require kept_testers
+
+    latest_stays = reports.all_changes(before.reports, (_, old_report, new_report) => {
+      (some(earlier), some(later)) = (old_report, new_report) else return true
+      earlier.call.day <= later.call.day
+    })
+
+    kept_latest = tx.keeps_rule("an older test never replaces a newer one", latest_stays)
+    proved require kept_latest
+
+    are_possible = reports.all_changes(before.reports, ((key, _), _, new_report) => {
+      report = new_report else return true
+      before.lists_spot(key.square().spot)
+        and before.lists_carrier(key.carrier_id)
+        and has_begun(report.call.day, tx.now)
+    })
+
+    kept_possible =
+      tx.keeps_rule("a report is for a listed square, and not for a future day", are_possible)
+    proved require kept_possible
   }
 }

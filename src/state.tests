@@ -1,12 +1,34 @@
 // These tests break each rule in `State.rules` on purpose. The mutations never do, so nothing else
 // would notice if a rule were weakened or removed.
+import time
 
 fn place_named(name: Str) -> Place { Place { details: PlaceDetails { name } } }
+
+fn key_for(
+  tester_id: Str,
+  place_id: Str = "library",
+  carrier_id: Str = "summit",
+) -> (SquareKey, Text) {
+  (SquareKey { place_id, is_indoors: true, carrier_id }, tester_id)
+}
+
+// These tests make their changes at the start of day 0.
+fn report_on(day_number: time.DayNumber) -> Report {
+  call = TestCall { outcome: :worked, day: time.Date.from_day_number(day_number) }
+  Report { call, sent_at: Moment.epoch() }
+}
 
 fn small_town() -> State {
   var town = State {}
   town.places.insert("library", place_named("Library"))
   town.carriers.insert("summit", Carrier { name: "Summit" })
+  town.places.insert("mill", Place { ..place_named("Mill"), is_retired: true })
+  town.places.insert("field", Place {
+    details: PlaceDetails { name: "Field", is_outdoors_only: true },
+  })
+
+  town.carriers.insert("bygone", Carrier { name: "Bygone", is_retired: true })
+  town.reports.insert(key_for("ann"), report_on(-5))
   town
 }
 
@@ -37,4 +59,33 @@ test "only a moderator changes the carriers, and never deletes one" {
   expect is_allowed("mo", :moderator, town => town.carriers.put(id, Carrier { name: "Prairie" }))
   expect not is_allowed("ann", town => town.carriers.put(id, Carrier { name: "Prairie" }))
   expect not is_allowed("mo", :admin, town => town.carriers.remove("summit"))
+}
+
+test "nobody reports in another's name, or alters their report" {
+  expect is_allowed("ann", town => town.reports.put(key_for("ann"), report_on(0)))
+  expect is_allowed("bo", town => town.reports.put(key_for("bo"), report_on(0)))
+  (role, tester_id) = (each(Role.all), each("ann", "bo"))
+  expect not is_allowed("mo", role, town => town.reports.put(key_for(tester_id), report_on(0)))
+}
+
+test "only its tester or a moderator removes a report" {
+  expect is_allowed("ann", town => town.reports.remove(key_for("ann")))
+  expect is_allowed("mo", :moderator, town => town.reports.remove(key_for("ann")))
+  expect not is_allowed("bo", town => town.reports.remove(key_for("ann")))
+}
+
+test "an older test never replaces a newer one" {
+  expect not is_allowed("ann", town => town.reports.put(key_for("ann"), report_on(-6)))
+}
+
+test "a report is for a listed square, and not for a future day" {
+  expect not is_allowed("bo", town => town.reports.put(key_for("bo"), report_on(1)))
+  for place_id in ["mill", "field", "nowhere"] {
+    expect not is_allowed("bo", town => town.reports.put(key_for("bo", place_id), report_on(0)))
+  }
+
+  for carrier_id in ["bygone", "nobody"] {
+    key = key_for("bo", "library", carrier_id)
+    expect not is_allowed("bo", town => town.reports.put(key, report_on(0)))
+  }
 }

@@ -1,0 +1,63 @@
+// A town for scenes to begin from. They start on 2027-03-01.
+import calls { ExportCall, Seen }
+import time
+import server/scenarios { TestClient }
+import ../share/coverage { Outcome, Setting, Spot, Square }
+import ../share/test_call { TestCall }
+import ./account { signed_in }
+import ./carriers
+import ./places { add_place }
+import ./reports
+
+pub data Town {
+  admin: TestClient,
+  field: Text,
+  library: Text,
+  school: Text,
+  prairie: Text,
+  summit: Text,
+}
+
+// Lists three places, of which the field is outdoors only, and two carriers. They're added out of
+// order, so that a screen has to sort them.
+pub fn small_town() -> Town {
+  admin = signed_in("admin")
+  Town {
+    school: add_place(admin, "School"),
+    field: add_place(admin, "Field", is_outdoors_only: true),
+    library: add_place(admin, "Library"),
+    summit: admin.send(Server.carriers.add("Summit")),
+    prairie: admin.send(Server.carriers.add("Prairie")),
+    admin,
+  }
+}
+
+pub fn square_at(place_id: Str, setting: Setting, carrier_id: Str) -> Square {
+  Square { spot: Spot { place_id, setting }, carrier_id }
+}
+
+// Returns the call that `tester`'s page would make now.
+pub fn reporting(
+  tester: TestClient,
+  square: Square,
+  outcome: Outcome,
+  day: Str = "2027-03-01",
+  note: Str = "",
+) -> ExportCall<()> {
+  seen = Seen.of(tester.send(Server.reports.in_square(square)).mine)
+  Server.reports.send(square, seen, TestCall {
+    outcome,
+    day: time.Date.parse(day) else never,
+    note,
+  })
+}
+
+pub fn report(
+  tester: TestClient,
+  square: Square,
+  outcome: Outcome,
+  day: Str = "2027-03-01",
+  note: Str = "",
+) {
+  tester.send(reporting(tester, square, outcome, day, note))
+}
