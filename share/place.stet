@@ -1,5 +1,6 @@
 // What describes a gathering place. A form shows the message that follows each `where`.
 import unicode
+import ./coverage { Setting, Spot }
 
 pub type PlaceName = Text
   where not unicode.trim(it).is_empty() and it.char_count() <= 60,
@@ -23,4 +24,12 @@ pub data PlaceDetails {
   kind: PlaceKind = :community,
   directions: Directions = "",
   is_outdoors_only: Bool = false,
+}
+
+pub fn PlaceDetails.has(self, setting: Setting) -> Bool {
+  setting is :outdoors or not @is_outdoors_only
+}
+
+pub fn PlaceDetails.spots(self, place_id: Str) -> List<Spot> {
+  Setting.all.filter(setting => @has(setting)).map(setting => Spot { place_id, setting })
 }

@@ -14,3 +14,35 @@
 .sign-in-again > .row { order: -1 }
 .sign-in-again::backdrop { background: var(--background) }
 fieldset[name=code] { display: contents }
+
+/* Each status has the same colors on every screen. */
+.is-working { --status-ink: var(--success); --status-fill: light-dark(#d3f0da, #173a24) }
+.is-failing { --status-ink: var(--destructive); --status-fill: light-dark(#fde0dc, #4a1f1c) }
+.is-disputed { --status-ink: var(--warning); --status-fill: light-dark(#fdebc0, #43320f) }
+.is-untested { --status-ink: var(--muted-foreground); --status-fill: transparent }
+
+.toned { color: var(--status-ink); background: var(--status-fill); border: 1px solid transparent }
+.toned.is-untested { border: 1px dashed var(--input) }
+
+/* A data table with a place, a detail, and then an equal column for each carrier. It never scrolls
+   sideways, so its header can stay in view. */
+.squares { overflow: visible }
+.squares table { table-layout: fixed; width: 100% }
+.squares thead { position: sticky; top: 0; z-index: 1; background: var(--background) }
+.squares th { white-space: normal; overflow-wrap: anywhere }
+.squares th:nth-child(1) { width: 26% }
+.squares th:nth-child(2) { width: 5.5rem }
+.squares tr > :nth-child(n + 3) { padding-inline: 0.2rem }
+.squares th:nth-child(n + 3) { color: var(--foreground); font-weight: 600 }
+
+/* On a phone, each place's name goes on a line of its own, above its squares. */
+@media (width < 40rem) {
+  .squares :is(table, thead, tbody) { display: block }
+  .squares tr { display: flex; flex-wrap: wrap; align-items: center; padding-block: 0.5rem; border-bottom: 1px solid var(--border) }
+  .squares tr > :nth-child(n) { height: auto; padding: 0.125rem; border: 0; box-shadow: none }
+  .squares tr > :nth-child(1) { width: 100% }
+  .squares tr > :nth-child(2) { width: 4rem; text-align: start }
+  .squares tr > :nth-child(n + 3) { flex: 1 1 0; min-width: 0; text-align: center }
+  .squares th { font-size: 0.75rem }
+  .squares th:nth-child(1) { display: none }
+}

@@ -13,6 +13,10 @@ pub fn places(db: State) -> List<(Text, Place)> {
   db.places.all().to_list().sorted_by(((_, place)) => unicode.name_key(place.details.name))
 }
 
+pub fn listed_places(db: State) -> List<(Text, Place)> {
+  places(db).filter(((_, place)) => not place.is_retired)
+}
+
 pub fn place(db: State, id: Str) -> Place {
   db.places.get(id) else fail calls.not_found("There's no such place.")
 }
@@ -20,6 +24,10 @@ pub fn place(db: State, id: Str) -> Place {
 // Anyone may see the carriers too.
 pub fn carriers(db: State) -> List<(Text, Carrier)> {
   db.carriers.all().to_list().sorted_by(((_, carrier)) => unicode.name_key(carrier.name))
+}
+
+pub fn listed_carriers(db: State) -> List<(Text, Carrier)> {
+  carriers(db).filter(((_, carrier)) => not carrier.is_retired)
 }
 
 pub fn carrier(db: State, id: Str) -> Carrier {

@@ -12,7 +12,7 @@ fn shown(id: Str, saved: state.Place) -> Place {
   Place { id, details: saved.details, is_retired: saved.is_retired }
 }
 
-export query list(db: State) -> List<Place> by anyone {
+export query list(_: Staff, db: State) -> List<Place> {
   access.places(db).map(((id, saved)) => shown(id, saved))
 }
 

@@ -5,6 +5,7 @@ import ./account
 import ./account_mail
 import ./carriers
 import ./places
+import ./grid
 import ./people
 import ./reports
 import ./reset
@@ -21,6 +22,7 @@ pub fn config() -> http.Config {
 pub fn add(edit router: backend.Router) {
   account.add_routes(edit router)
   carriers.add_routes(edit router)
+  grid.add_routes(edit router)
   places.add_routes(edit router)
   people.add_routes(edit router)
   reports.add_routes(edit router)

@@ -4,7 +4,7 @@ import time
 import server/scenarios { TestClient }
 import ../share/coverage { Outcome, Setting, Spot, Square }
 import ../share/test_call { TestCall }
-import ./account { signed_in }
+import ./account { joined, signed_in }
 import ./carriers
 import ./places { add_place }
 import ./reports
@@ -60,4 +60,29 @@ pub fn report(
   note: Str = "",
 ) {
   tester.send(reporting(tester, square, outcome, day, note))
+}
+
+// `small_town`, after three neighbors have made test calls:
+//
+//                       Prairie   Summit
+//     Field outdoors    working   untested
+//     Library indoors   working   disputed
+//     Library outdoors  untested  failing
+//     School indoors    failing   working
+//     School outdoors   untested  untested
+pub fn tested_town() -> Town {
+  (town, bo, cy, di) = (small_town(), joined("bo"), joined("cy"), joined("di"))
+  report(bo, square_at(town.field, :outdoors, town.prairie), :worked)
+  report(bo, square_at(town.library, :indoors, town.prairie), :worked)
+  report(di, square_at(town.library, :outdoors, town.summit), :failed)
+  for tester in [copy bo, copy cy] {
+    report(tester, square_at(town.school, :indoors, town.prairie), :failed)
+    report(tester, square_at(town.school, :indoors, town.summit), :worked)
+  }
+
+  disputed = square_at(town.library, :indoors, town.summit)
+  report(bo, disputed, :worked, "2027-02-20", "By the window")
+  report(cy, disputed, :failed, "2027-02-25", "In the basement")
+  report(di, disputed, :worked, "2027-01-10")
+  town
 }

@@ -73,7 +73,7 @@ pub State is store.Tables
 
 pub fn State.lists_spot(self, spot: Spot) -> Bool {
   place = @places.get(spot.place_id) else return false
-  not place.is_retired and (spot.setting is :outdoors or not place.details.is_outdoors_only)
+  not place.is_retired and place.details.has(spot.setting)
 }
 
 pub fn State.lists_carrier(self, id: Str) -> Bool {
