@@ -10,6 +10,10 @@ pub data Spot { place_id: Text, setting: Setting }
 // One square of the grid, which is what a test call is about.
 pub data Square { spot: Spot, carrier_id: Text }
 
+pub fn square_at(place_id: Str, setting: Setting, carrier_id: Str) -> Square {
+  Square { spot: Spot { place_id, setting }, carrier_id }
+}
+
 pub table Outcome | label: Str {
   worked          | "Worked"
   failed          | "Failed"

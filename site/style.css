@@ -28,7 +28,7 @@ fieldset[name=code] { display: contents }
    sideways, so its header can stay in view. */
 .squares { overflow: visible }
 .squares table { table-layout: fixed; width: 100% }
-.squares thead { position: sticky; top: 0; z-index: 1; background: var(--background) }
+.squares thead { position: sticky; top: 3.25rem; z-index: 1; background: var(--background) }
 .squares th { white-space: normal; overflow-wrap: anywhere }
 .squares th:nth-child(1) { width: 26% }
 .squares th:nth-child(2) { width: 5.5rem }

@@ -1,11 +1,12 @@
 import server/access_test { Customer }
 import server/scenarios { anonymous }
 import server/two_worlds
+import ../share/coverage { square_at }
 import ./account { joined, signed_in }
 import ./main { play }
 import ./people { invited }
 import ./places { add_place }
-import ./small_town { report, square_at }
+import ./small_town { report }
 import ./carriers
 
 // This fails if a user can see or change what's another's, or use what's only for moderators. It

@@ -1,10 +1,11 @@
 import test_tabs { css, open_tab }
 import server/scenarios { becomes_true }
+import ../share/coverage { square_at }
 import ./account { joined, signed_in }
 import ./carriers { set_carrier_retired }
 import ./main { play }
 import ./places { set_place_retired }
-import ./small_town { report, square_at, tested_town }
+import ./small_town { report, tested_town }
 
 with scenarios
 

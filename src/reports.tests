@@ -1,11 +1,12 @@
 // These call the server directly, as anyone could.
 import tasks
 import server/scenarios { TestClient, anonymous, kill, start, wait }
+import ../share/coverage { square_at }
 import ./account { joined }
 import ./carriers { set_carrier_retired }
 import ./main { play }
 import ./places { set_place_retired }
-import ./small_town { report, reporting, small_town, square_at }
+import ./small_town { report, reporting, small_town }
 
 with scenarios
 

@@ -2,7 +2,7 @@
 import calls { ExportCall, Seen }
 import time
 import server/scenarios { TestClient }
-import ../share/coverage { Outcome, Setting, Spot, Square }
+import ../share/coverage { Outcome, Square, square_at }
 import ../share/test_call { TestCall }
 import ./account { joined, signed_in }
 import ./carriers
@@ -30,10 +30,6 @@ pub fn small_town() -> Town {
     prairie: admin.send(Server.carriers.add("Prairie")),
     admin,
   }
-}
-
-pub fn square_at(place_id: Str, setting: Setting, carrier_id: Str) -> Square {
-  Square { spot: Spot { place_id, setting }, carrier_id }
 }
 
 // Returns the call that `tester`'s page would make now.

@@ -12,6 +12,7 @@
   text-decoration: none;
 }
 
+.tile:hover { border-color: var(--status-ink); border-style: solid }
 .tile small { margin-inline-start: auto; color: inherit; font-size: 0.75rem; font-weight: 400 }
 
 /* A square says less as its column narrows. */

@@ -12,16 +12,15 @@ data PlaceRow { id: Text, details: PlaceDetails, tiles: List<Tile> }
 
 PlaceRow is fields.Fields
 
-pub view GridTable(coverage: Grid) {
-  live rows =
-    coverage.places.map(it => PlaceRow { id: it.id, details: it.details, tiles: it.tiles })
-  live columns = columns_for(coverage.carriers)
+pub view GridTable(town: Grid) {
+  live rows = town.places.map(it => PlaceRow { id: it.id, details: it.details, tiles: it.tiles })
+  live columns = columns_for(town.carriers)
   live table = data_table.table(@rows, row => row.id, @columns)
 
   <data_table.Search table={@table}/>
   <data_table.Table table={@table} label="Coverage" cards={false} class="squares">
     view cell(row, field) {
-      if coverage.carriers.first_where(it => it.id == field) is some(carrier) {
+      if town.carriers.first_where(it => it.id == field) is some(carrier) {
         <div class="pair">
           for tile in row.tiles if tile.square.carrier_id == carrier.id {
             <TileLink tile={tile} place_name={row.details.name} carrier_name={carrier.name}/>
@@ -58,15 +57,15 @@ view TileLink(tile: Tile, place_name: Str, carrier_name: Str) {
   live spot = tile.square.spot
   live status = tile.tally.status()
 
-  <span
+  <a
     class="tile toned is-{@status.name}"
-    role="img"
+    href="/squares/{@spot.place_id}/{@spot.setting.name}/{tile.square.carrier_id}"
     aria-label="{place_name} {@spot.setting.name} on {carrier_name}: {@status.name}"
   >
     <StatusIcon status={@status}/>
     <span class="word">{@status.label}</span>
     <small>{evidence(tile.tally)}</small>
-  </span>
+  </a>
 }
 
 fn evidence(tally: Tally) -> Text {

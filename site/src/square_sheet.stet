@@ -1,0 +1,106 @@
+// The results in one square, and the form that reports a test call there.
+import calls
+import icons { Icon }
+import locale
+import widgets/dialog
+import widgets/toasts
+import ../../share/coverage { Square, Status }
+import ../../share/test_call { TestCall }
+import ../../src/reports { SquareReports }
+import ./layout { Field }
+import ./status { StatusBadge, StatusIcon, meaning_of }
+
+pub view SquareSheet(square: Square, found: SquareReports, on.close) {
+  live status = found.tally.status()
+  live decision = calls.deciding_on(found.mine)
+
+  <dialog.Sheet side={:right} class="square-sheet" aria-label="Test calls" on.close={on.close()}>
+    <div class="stack">
+      <header>
+        <hgroup>
+          <h2>{found.place_name}</h2>
+          <p>"{square.spot.setting.label}, on {found.carrier_name}"</p>
+        </hgroup>
+        <button class="icon ghost" aria-label="Close" on.click={on.close()}>
+          <Icon name={icons.x}/>
+        </button>
+      </header>
+      <p class="row summary"><StatusBadge status={@status}/>{meaning_of(@status)}</p>
+
+      <form
+        class="card"
+        key={square}
+        on.submit={
+          await Server.reports.send(square, @decision.seen, form)
+          toasts.show("Thank you. Your result is on the grid.", kind: :success)
+          on.close()
+        }
+      >
+        <h3>
+          if found.mine is none { "Report a test call" } else { "Replace your result" }
+        </h3>
+        <CallFields/>
+        <button class="primary">"Send result"</button>
+        <small class="muted">
+          "Neighbors see this without your name. Moderators see who sent it."
+        </small>
+      </form>
+
+      if @status is not :untested { <h3>"Each tester's latest call"</h3> }
+      <ul class="list">
+        if found.mine is some(mine) {
+          <CallRow call={mine.call} tester="You">
+            <button
+              class="ghost small"
+              on.click={await Server.reports.withdraw(square, @decision.seen)}
+            >
+              "Withdraw"
+            </button>
+          </CallRow>
+        }
+        for i, call in found.others key i { <CallRow call={call} tester="A neighbor"/> }
+      </ul>
+    </div>
+  </dialog.Sheet>
+}
+
+view CallFields() {
+  var today = locale.local_date(Clock.now())
+
+  <fieldset name="outcome" aria-label="How did it go?">
+    <div class="choices">
+      <label class="is-working">
+        <input type="radio" name="outcome" value="worked" required/> "It worked"
+      </label>
+      <label class="is-failing">
+        <input type="radio" name="outcome" value="failed" required/> "It failed"
+      </label>
+    </div>
+    <small class="muted">
+      "It failed if it didn't connect, it dropped, or you couldn't hear each other."
+    </small>
+  </fieldset>
+  <Field label="Day of the call" name="day" type="date" value={@today} required/>
+  <Field
+    label="Note (optional)"
+    name="note"
+    placeholder="Where you stood, or what you heard"
+    autocomplete="off"
+  />
+}
+
+view CallRow(call: TestCall, tester: Str, children: view()) {
+  live look = if call.outcome is :worked { Status.working } else { Status.failing }
+
+  <li>
+    <span class="outcome toned is-{@look.name}"><StatusIcon status={@look}/></span>
+    <div>
+      <p class="call">"{call.outcome.label} on {locale.date(call.day)}"</p>
+      <small>
+        {tester}
+        if not call.note.is_blank() { ": “{call.note}”" }
+      </small>
+    </div>
+    children()
+  </li>
+}

@@ -1,0 +1,83 @@
+// Reporting a test call through the page.
+import test_tabs { css, open_tab }
+import server/scenarios { becomes_true, wait }
+import ./account { join_by_form, joined }
+import ./main { play }
+import ./places { set_place_retired }
+import ./small_town { small_town, tested_town }
+
+with scenarios
+
+test "a visitor picks a square, joins, and reports a call there" with test_tabs {
+  play(() => {
+    (_, tab) = (small_town(), open_tab("/"))
+    tab.click("School outdoors on Prairie: untested")
+    join_by_form(tab, "ann")
+    expect tab.is_visible("Outdoors, on Prairie") and tab.value("Day of the call") == "2027-03-01"
+    tab.click("It failed")
+    tab.click("Send result")
+    expect tab.address() == "/" and tab.is_visible("School outdoors on Prairie: failing")
+    expect tab.texts(css(".total")) == ["0", "1", "0", "9"]
+  })
+}
+
+test "a tester replaces their result, is told of a mistake, and withdraws it" with test_tabs {
+  play(() => {
+    (_, tab) = (small_town(), joined("ann").open_tab("/"))
+    tab.click("Library indoors on Summit: untested")
+    tab.click("It failed")
+    tab.type("Day of the call", "2027-02-20")
+    tab.click("Send result")
+
+    tab.click("Library indoors on Summit: failing")
+    tab.click("It worked")
+    tab.type("Note (optional)", "Upstairs")
+    tab.type("Day of the call", "2027-02-19")
+    tab.click("Send result")
+    expect tab.is_visible("You've reported a later test here, and only your latest counts.")
+    tab.type("Day of the call", "2027-02-21")
+    tab.click("Send result")
+
+    tab.click("Library indoors on Summit: working")
+    expect tab.texts(css(".call")) == ["Worked on Feb 21, 2027"]
+      and tab.is_visible("You: “Upstairs”")
+    tab.click("Withdraw")
+    tab.click("Close")
+    expect tab.is_visible("Library indoors on Summit: untested")
+  })
+}
+
+test "a square lists its neighbors' calls, newest first and without names" with test_tabs {
+  play(() => {
+    (_, tab) = (tested_town(), joined("ann").open_tab("/"))
+    tab.click("Library indoors on Summit: disputed")
+    expect tab.has_text(css(".summary"), "Testers disagree")
+    expect tab.texts(css(".call"))
+      == ["Failed on Feb 25, 2027", "Worked on Feb 20, 2027", "Worked on Jan 10, 2027"]
+    expect tab.texts(css(".call + small"))
+      == ["A neighbor: “In the basement”", "A neighbor: “By the window”", "A neighbor"]
+  })
+}
+
+test "a report gets through a weak signal, and counts once" with test_tabs {
+  play(() => {
+    (_, tab) = (small_town(), joined("ann").open_tab("/"))
+    tab.click("Field outdoors on Summit: untested")
+    tab.click("It worked")
+    tab.set_network(each(:lost_request(1), :lost_reply(1), :repeat(5s)))
+    tab.click("Send result")
+    wait(45s)
+    tab.set_network(:ok)
+    tab.click("Field outdoors on Summit: working")
+    expect tab.texts(css(".call")) == ["Worked on Mar 1, 2027"]
+  })
+}
+
+test "a tester is told if the place is retired while their form is open" with test_tabs {
+  play(() => {
+    (town, tab) = (small_town(), joined("ann").open_tab("/"))
+    tab.click("Field outdoors on Summit: untested")
+    set_place_retired(town.admin, town.field, true)
+    expect becomes_true(5s, () => tab.is_visible("That spot is no longer listed."))
+  })
+}
