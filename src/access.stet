@@ -3,8 +3,9 @@
 import calls
 import unicode
 import server/backend { User }
+import server/private_rows
 import ../share/coverage { Square, Tally, tally_of }
-import ./state { Carrier, Place, Report, SquareKey, State }
+import ./state { Carrier, Place, Report, SquareKey, State, Week }
 
 // ## The town
 
@@ -53,4 +54,14 @@ pub fn neighbors_reports(db: State, user: User, square: Square) -> List<Report> 
   } else {
     none
   })
+}
+
+// ## Weeks
+
+// No role gives anyone a way into another's week.
+pub fn own_week(db: State, user: User) -> Week {
+  claim if db.weeks.row(user.id)?.owner != user.id { result.hours.size == 0 }
+
+  stored = db.weeks.get(user.id) else return Week {}
+  stored.read(private_rows.read_as(user.id)) else Week {}
 }

@@ -5,8 +5,9 @@ import ../share/coverage { square_at }
 import ./account { joined, signed_in }
 import ./main { play }
 import ./people { invited }
-import ./places { add_place }
-import ./small_town { report }
+import ./places { add_place, set_place_retired }
+import ./small_town { entering, report, tested_town }
+import ./week { PlaceHours }
 import ./carriers
 
 // This fails if a user can see or change what's another's, or use what's only for moderators. It
@@ -17,13 +18,31 @@ test "each route keeps users apart" with scenarios {
     :shared("/_calls/account/join"),
     :shared("/_calls/reset/*"),
     :shared("/_calls/grid/current"),
+    :shared("/_calls/places/list"),
     :shared("/_calls/reports/in_square"),
   ])
 }
 
-// The test above lets a `:shared` route send anything. This one plays a scene twice, changing only
-// a secret, and fails if any route then sends an outsider something different. Copy it for each
-// thing that your app hides, such as a private title or a bid.
+// The test above lets a `:shared` route send anything. These play a scene twice, changing only a
+// secret, and fail if any query or mutation then sends an outsider something different.
+test "nobody else can tell that a resident has entered hours, not even an admin" with scenarios {
+  set_time_limit(5m)
+  two_worlds.run(play, worlds => {
+    (town, ann, ed) = (tested_town(), joined("ann"), joined("ed"))
+    _ = ed.send(entering(ed, [PlaceHours { place_id: town.school, outdoors: 5 }]))
+    secret = entering(ann, [PlaceHours { place_id: town.school, indoors: 30, outdoors: 9 }])
+    _ = worlds.secretly(
+      owner: ann,
+      outsiders: [ed, copy town.admin, anonymous()],
+      () => ann.post_call(secret),
+    )
+
+    // It would give her away if a place couldn't be retired while someone has hours there.
+    set_place_retired(town.admin, town.school, true)
+    set_place_retired(town.admin, town.school, false)
+  })
+}
+
 test "only a moderator can tell what a resident's email address is" with scenarios {
   set_time_limit(5m)
   two_worlds.run(play, worlds => {
@@ -56,11 +75,20 @@ fn set_up_users(name: Str) -> Customer {
   carrier_id = admin.send(Server.carriers.add("Carrier {number}"))
   square = square_at(add_place(admin, "Place {number}"), :indoors, carrier_id)
   report(user, square, :worked)
+  for resident in [copy user, copy leaver] {
+    _ = resident.send(entering(resident, [
+      PlaceHours { place_id: square.spot.place_id, indoors: 7 },
+    ]))
+  }
 
   Customer {
     people: [user],
     staff: [copy admin, copy clerk],  // They may see every user's data.
-    staff_only: ["/_calls/people/*", "/_calls/carriers/*", "/_calls/places/*"],
+    staff_only: [
+      "/_calls/people/*",
+      "/_calls/carriers/*",
+      "/_calls/places/* except /_calls/places/list",
+    ],
     refused: [(signed_out, "/_calls/account/my_name"), (clerk, only_for_admins)],
     leavers: [(leaver, admin.new_call(Server.people.set_disabled(leaver_id, true)))],
   }

@@ -1,7 +1,7 @@
 // The town's gathering places, which moderators look after.
 import calls { Edit, Seen }
 import unicode
-import server/backend { Staff, Tx }
+import server/backend { Staff, Tx, User }
 import ../share/place { PlaceDetails }
 import ./access
 import ./state { State }
@@ -12,7 +12,8 @@ fn shown(id: Str, saved: state.Place) -> Place {
   Place { id, details: saved.details, is_retired: saved.is_retired }
 }
 
-export query list(_: Staff, db: State) -> List<Place> {
+// This has the retired places too, where a resident may still have hours.
+export query list(_: User, db: State) -> List<Place> {
   access.places(db).map(((id, saved)) => shown(id, saved))
 }
 

@@ -1,5 +1,5 @@
 // A town for scenes to begin from. They start on 2027-03-01.
-import calls { ExportCall, Seen }
+import calls { Edit, ExportCall, Seen }
 import time
 import server/scenarios { TestClient }
 import ../share/coverage { Outcome, Square, square_at }
@@ -8,6 +8,7 @@ import ./account { joined, signed_in }
 import ./carriers
 import ./places { add_place }
 import ./reports
+import ./week { PlaceHours }
 
 pub data Town {
   admin: TestClient,
@@ -81,4 +82,9 @@ pub fn tested_town() -> Town {
   report(cy, disputed, :failed, "2027-02-25", "In the basement")
   report(di, disputed, :worked, "2027-01-10")
   town
+}
+
+// Returns the call that makes these rows the whole of `resident`'s week.
+pub fn entering(resident: TestClient, rows: List<PlaceHours>) -> ExportCall<List<PlaceHours>> {
+  Server.week.save(Edit.of(resident.send(Server.week.mine()), rows))
 }

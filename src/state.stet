@@ -2,9 +2,11 @@
 // synced to a log on disk before the reply is sent.
 import unicode
 import server/members
+import server/private_rows { Private }
 import server/saved_state
 import server/store
 import ../share/coverage { Spot, Square }
+import ../share/hours { Hours, SpotHours, whole_week }
 import ../share/place { PlaceDetails }
 import ../share/test_call { TestCall, has_begun }
 import ./roles { Role }
@@ -57,6 +59,12 @@ pub fn SquareKey.square(self) -> Square {
   Square { spot, carrier_id: @carrier_id }
 }
 
+pub data Week { hours: Map<Spot, SpotHours> = Map() } where total_of(hours) <= whole_week
+
+pub fn total_of(hours: Map<Spot, SpotHours>) -> Hours {
+  Hours.units(hours.values().sum(it => it.units))
+}
+
 pub type State {
   // By user id. Show these to others, and not email addresses.
   pub names: store.Table<Text, UserName> = store.Table(),
@@ -67,6 +75,9 @@ pub type State {
 
   // The key ends with the tester's id, so there's no room for anyone to be counted twice.
   pub reports: store.Table<(SquareKey, Text), Report> = store.Table(),
+
+  // By user id. Only `access.own_week` can look inside one.
+  pub weeks: store.Table<Text, Private<Week>> = store.Table(),
 }
 
 pub State is store.Tables
@@ -101,7 +112,7 @@ pub State is saved_state.Stored {
   // This runs after every change, whichever mutation, job or sign-up made it. If a rule is broken,
   // nothing is saved. Each `proved require` also proves that no mutation ever breaks its rule.
   fn rules(before: State, after: State, edit tx: saved_state.Tx) {
-    State { names, places, carriers, reports } = after
+    State { names, places, carriers, reports, weeks } = after
     is_moderator = tx.role >= Role.moderator.rank()
 
     only_own_name = names.all_changes(before.names, (member_id, _, _) => member_id == tx.user_id)
@@ -149,5 +160,12 @@ pub State is saved_state.Stored {
     kept_possible =
       tx.keeps_rule("a report is for a listed square, and not for a future day", are_possible)
     proved require kept_possible
+
+    only_own_week = weeks.all_changes(before.weeks, (id, _, week) => {
+      id == tx.user_id and (week is none or week?.owner == id)
+    })
+
+    kept_weeks = tx.keeps_rule("only its owner changes a week", only_own_week)
+    proved require kept_weeks
   }
 }

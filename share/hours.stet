@@ -1,0 +1,22 @@
+// Hours are exact, to two decimal places, so that a quarter of an hour fits.
+
+pub type Hours = Decimal(2)
+
+pub const whole_week: Hours = 168
+
+// The hours that someone spends at one spot in a week.
+pub type SpotHours = Hours where 0 <= it <= whole_week, "Enter from 0 to 168 hours."
+
+// Leaves out trailing zeros.
+pub fn hours_text(hours: Hours) -> Text {
+  text = hours.text()
+  Text(text.strip_suffix(".00") else (text.strip_suffix("0") else text))
+}
+
+pub fn with_unit(hours: Hours) -> Text {
+  if hours == 1 { "1 hour" } else { "{hours_text(hours)} hours" }
+}
+
+expect hours_text(0) == "0" and hours_text(100) == "100"
+expect hours_text(2.5) == "2.5" and hours_text(0.25) == "0.25"
+expect with_unit(1) == "1 hour" and with_unit(1.5) == "1.5 hours"

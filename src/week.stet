@@ -1,0 +1,61 @@
+// A resident's weekly hours. No export takes a person's id, so there's no way to ask for another's.
+import calls { Edit }
+import server/backend { User }
+import server/private_rows { Private }
+import ../share/coverage { Setting, Spot }
+import ../share/hours { SpotHours, whole_week, with_unit }
+import ./access
+import ./state { State, Week, total_of }
+
+// One row of the form. A blank is the same as no hours.
+pub data PlaceHours { key place_id: Text, indoors: SpotHours? = none, outdoors: SpotHours? = none }
+
+export query mine(user: User, db: State) -> List<PlaceHours> {
+  rows_for(access.own_week(db, user), access.places(db))
+}
+
+export mutation save(
+  user: User,
+  edit db: State,
+  change: Edit<List<PlaceHours>>,
+) -> List<PlaceHours> {
+  places = access.places(db)
+  rows = change.over(rows_for(access.own_week(db, user), places))
+  if not rows.all(row => db.places.has(row.place_id)) {
+    fail calls.not_found("There's no such place.")
+  }
+
+  hours = hours_by_spot(rows)
+  total = total_of(hours)
+  if total > whole_week {
+    fail calls.invalid("That comes to {with_unit(total)}, and a week has only 168.")
+  }
+
+  week = Week { hours }
+  db.weeks.put(user.id, Private(user.id, week))
+  rows_for(week, places)
+}
+
+// A retired place keeps its row for as long as it has hours, so that they can be cleared.
+fn rows_for(week: Week, places: [(Text, state.Place)]) -> List<PlaceHours> {
+  places.filter_map(((place_id, place)) => {
+    indoors = week.hours.get(Spot { place_id, setting: :indoors })
+    outdoors = week.hours.get(Spot { place_id, setting: :outdoors })
+    if place.is_retired and indoors is none and outdoors is none { return none }
+    some(PlaceHours { place_id, indoors, outdoors })
+  })
+}
+
+fn hours_by_spot(rows: [PlaceHours]) -> Map<Spot, SpotHours> {
+  var by_spot = Map<Spot, SpotHours>()
+  for row in rows {
+    for setting in Setting.all {
+      entered = if setting is :indoors { row.indoors } else { row.outdoors }
+      if entered is some(hours) and hours > 0 {
+        by_spot[Spot { place_id: row.place_id, setting }] = hours
+      }
+    }
+  }
+
+  by_spot
+}
