@@ -3,8 +3,13 @@
 /* The brand is blue so that green, red and amber only ever describe service. */
 @palette { color: #27548a; gray: warm }
 
-:root { --font-size: 15px; --font-heading: "Iowan Old Style", Charter, Georgia, serif }
+:root {
+  --font-size: 15px;
+  --font-heading: "Iowan Old Style", Charter, Georgia, serif;
+  --top-bar: 3.25rem;
+}
 
+.alert, .form-error { max-width: none }
 .short-form { max-width: 28rem }
 
 .sign-in { width: 100%; max-width: 24rem; margin-inline: auto }
@@ -28,7 +33,7 @@ fieldset[name=code] { display: contents }
    sideways, so its header can stay in view. */
 .squares { overflow: visible }
 .squares table { table-layout: fixed; width: 100% }
-.squares thead { position: sticky; top: 3.25rem; z-index: 1; background: var(--background) }
+.squares thead { position: sticky; top: var(--top-bar); z-index: 1; background: var(--background) }
 .squares th { white-space: normal; overflow-wrap: anywhere }
 .squares th:nth-child(1) { width: 26% }
 .squares th:nth-child(2) { width: 5.5rem }

@@ -3,12 +3,16 @@ import calls { Edit }
 import server/backend { User }
 import server/private_rows { Private }
 import ../share/coverage { Setting, Spot }
-import ../share/hours { SpotHours, whole_week, with_unit }
+import ../share/hours { SpotHours, TypedHours, as_typed, from_typed, whole_week, with_unit }
 import ./access
 import ./state { State, Week, total_of }
 
 // One row of the form. A blank is the same as no hours.
-pub data PlaceHours { key place_id: Text, indoors: SpotHours? = none, outdoors: SpotHours? = none }
+pub data PlaceHours {
+  key place_id: Text,
+  indoors: TypedHours? = none,
+  outdoors: TypedHours? = none,
+}
 
 export query mine(user: User, db: State) -> List<PlaceHours> {
   rows_for(access.own_week(db, user), access.places(db))
@@ -39,8 +43,8 @@ export mutation save(
 // A retired place keeps its row for as long as it has hours, so that they can be cleared.
 fn rows_for(week: Week, places: [(Text, state.Place)]) -> List<PlaceHours> {
   places.filter_map(((place_id, place)) => {
-    indoors = week.hours.get(Spot { place_id, setting: :indoors })
-    outdoors = week.hours.get(Spot { place_id, setting: :outdoors })
+    indoors = week.hours.get(Spot { place_id, setting: :indoors }).map(it => as_typed(it))
+    outdoors = week.hours.get(Spot { place_id, setting: :outdoors }).map(it => as_typed(it))
     if place.is_retired and indoors is none and outdoors is none { return none }
     some(PlaceHours { place_id, indoors, outdoors })
   })
@@ -50,10 +54,8 @@ fn hours_by_spot(rows: [PlaceHours]) -> Map<Spot, SpotHours> {
   var by_spot = Map<Spot, SpotHours>()
   for row in rows {
     for setting in Setting.all {
-      entered = if setting is :indoors { row.indoors } else { row.outdoors }
-      if entered is some(hours) and hours > 0 {
-        by_spot[Spot { place_id: row.place_id, setting }] = hours
-      }
+      hours = from_typed(if setting is :indoors { row.indoors } else { row.outdoors })
+      if hours > 0 { by_spot[Spot { place_id: row.place_id, setting }] = hours }
     }
   }
 

@@ -1,6 +1,8 @@
-import server/scenarios { TestClient, anonymous, kill, start }
+import test_tabs
+import server/scenarios { TestClient, anonymous, kill, start, wait }
 import ./account { joined }
 import ./main { play }
+import ./places { add_place, set_place_retired }
 import ./small_town { entering, small_town }
 
 with scenarios
@@ -43,5 +45,64 @@ test "a save from a screen that's out of date doesn't overwrite a newer one" {
     saved = ann.send(entering(ann, [PlaceHours { place_id: town.school, indoors: 2 }]))
     expect ann.send(late_save) fails e and e.code == "changed_elsewhere"
     expect rows_of(ann) == saved
+  })
+}
+
+// ## Through the page
+
+test "a resident enters their hours, sees them add up, and is told of mistakes" with test_tabs {
+  play(() => {
+    tab = joined("ann").open_tab("/week")
+    expect tab.is_visible("You can enter your hours once a moderator has listed the town's places.")
+    _ = small_town()
+    tab.reload()
+    expect tab.is_visible("0 of 168 hours") and not tab.is_visible("Field indoors")
+    tab.type("School indoors", "-1")
+    tab.click("Save my week")
+    expect tab.is_visible("Enter from 0 to 168 hours.")
+
+    tab.type("School indoors", "167")
+    tab.type("Field outdoors", "2.25")
+    tab.click("Save my week")
+    expect tab.is_visible("That comes to 169.25 hours, and a week has only 168.")
+
+    tab.type("School indoors", "40")
+    expect tab.is_visible("42.25 of 168 hours")
+    tab.click("Save my week")
+    tab.visit("/week")
+    expect tab.value("School indoors") == "40" and tab.value("Field outdoors") == "2.25"
+    expect tab.value("School outdoors") == ""
+  })
+}
+
+test "what's being typed survives a new place, and a save from another device" with test_tabs {
+  play(() => {
+    (town, ann) = (small_town(), joined("ann"))
+    tab = ann.open_tab("/week")
+    tab.type("School indoors", "30")
+    _ = add_place(town.admin, "Diner")
+    _ = ann.send(entering(ann, [PlaceHours { place_id: town.field, outdoors: 4 }]))
+    wait(5s)
+    tab.type("Diner indoors", "2")
+
+    // The first press is stopped, to ask about the row that was added meanwhile.
+    tab.click("Save my week")
+    tab.click("Keep mine")
+    tab.click("Save my week")
+    rows = rows_of(ann)
+    expect rows[0].indoors == 2 and rows[1].outdoors == 4 and rows[3].indoors == 30
+  })
+}
+
+test "hours at a retired place are kept until their owner clears them" with test_tabs {
+  play(() => {
+    (town, ann) = (small_town(), joined("ann"))
+    _ = ann.send(entering(ann, [PlaceHours { place_id: town.school, indoors: 30 }]))
+    set_place_retired(town.admin, town.school, true)
+    tab = ann.open_tab("/week")
+    expect tab.is_visible("No longer listed") and tab.is_visible("30 of 168 hours")
+    tab.type("School indoors", each("", "0"))
+    tab.click("Save my week")
+    expect rows_of(ann).map(row => row.place_id) == [town.field, town.library]
   })
 }

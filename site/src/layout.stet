@@ -24,6 +24,7 @@ pub view Layout(children: view()) {
       <a class="brand" href="/"><Icon name={icons.radio_tower}/>"Signal Where You Need It"</a>
       <nav>
         <NavLink screen=""><Icon name={icons.layout_grid}/>"Coverage"</NavLink>
+        <NavLink screen="week"><Icon name={icons.calendar_clock}/>"My week"</NavLink>
         if @profile?.is_moderator == true {
           <NavLink screen="town"><Icon name={icons.map_pin}/>"Town"</NavLink>
         }
