@@ -1,4 +1,5 @@
 // What a person's week would be like under each carrier.
+import fields
 import ./coverage { Spot, Status }
 import ./hours { Hours, SpotHours }
 
@@ -70,6 +71,8 @@ pub fn Forecast.standing(self, rivals: [Forecast]) -> Standing {
 
 // A person's hours at one spot. `statuses` has that spot's status for each carrier.
 pub data Stay { key spot: Spot, place_name: Text, hours: SpotHours, statuses: List<CarrierStatus> }
+
+pub Stay is fields.Fields
 
 pub data CarrierStatus { key carrier_id: Text, carrier_name: Text, status: Status }
 

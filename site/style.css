@@ -12,6 +12,19 @@
 .alert, .form-error { max-width: none }
 .short-form { max-width: 28rem }
 
+.findings { --gap: 1rem; align-items: stretch }
+.finding { display: grid; align-content: start; gap: 0.5rem }
+.finding h2 { font-size: 1.375rem }
+
+.eyebrow {
+  display: flex;
+  align-items: center;
+  gap: 0.4rem;
+  color: var(--primary-text);
+  font-size: 0.875rem;
+  font-weight: 600;
+}
+
 .sign-in { width: 100%; max-width: 24rem; margin-inline: auto }
 .signed-out { visibility: hidden }
 .sign-in-again { width: 26rem; border: 0; background: none; box-shadow: none }
@@ -50,4 +63,30 @@ fieldset[name=code] { display: contents }
   .squares tr > :nth-child(n + 3) { flex: 1 1 0; min-width: 0; text-align: center }
   .squares th { font-size: 0.75rem }
   .squares th:nth-child(1) { display: none }
+}
+
+.tiles { display: grid; gap: 0.25rem; grid-auto-rows: 2.125rem; container-type: inline-size }
+
+.tile {
+  display: flex;
+  align-items: center;
+  gap: 0.4rem;
+  padding-inline: 0.6rem;
+  border-radius: 0.375rem;
+  font-size: 0.875rem;
+  font-weight: 550;
+  text-decoration: none;
+}
+
+.tile:hover { border-color: var(--status-ink); border-style: solid }
+.tile small { margin-inline-start: auto; color: inherit; font-size: 0.75rem; font-weight: 400 }
+
+/* A square says less as its column narrows. */
+@container (width < 10.25rem) {
+  .tile small { display: none }
+}
+
+@container (width < 6.5rem) {
+  .tile { justify-content: center; padding-inline: 0 }
+  .tile .word { display: none }
 }

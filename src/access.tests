@@ -20,6 +20,8 @@ test "each route keeps users apart" with scenarios {
     :shared("/_calls/grid/current"),
     :shared("/_calls/places/list"),
     :shared("/_calls/reports/in_square"),
+    // A chart draws on everyone's reports. The next test shows that it has nobody else's hours.
+    :shared_reply("/_calls/outlook/mine"),
   ])
 }
 
@@ -71,9 +73,9 @@ fn set_up_users(name: Str) -> Customer {
     (invited("clerk-{name}", :moderator), invited("left-{name}", :moderator))
 
   // Places and carriers are public, so theirs mustn't have the user's name in them.
-  number = access_test.names.find(name) else never
-  carrier_id = admin.send(Server.carriers.add("Carrier {number}"))
-  square = square_at(add_place(admin, "Place {number}"), :indoors, carrier_id)
+  side = if name == access_test.names[0] { "North" } else { "South" }
+  carrier_id = admin.send(Server.carriers.add("{side} Wireless"))
+  square = square_at(add_place(admin, "{side} Hall"), :indoors, carrier_id)
   report(user, square, :worked)
   for resident in [copy user, copy leaver] {
     _ = resident.send(entering(resident, [

@@ -21,13 +21,13 @@ pub view GridTable(town: Grid) {
   <data_table.Table table={@table} label="Coverage" cards={false} class="squares">
     view cell(row, field) {
       if town.carriers.first_where(it => it.id == field) is some(carrier) {
-        <div class="pair">
+        <div class="tiles">
           for tile in row.tiles if tile.square.carrier_id == carrier.id {
             <TileLink tile={tile} place_name={row.details.name} carrier_name={carrier.name}/>
           }
         </div>
       } else if field == "setting" {
-        <div class="pair">
+        <div class="tiles">
           for spot in row.details.spots(row.id) key spot.setting {
             <span class="setting">{spot.setting.label}</span>
           }
@@ -41,16 +41,10 @@ pub view GridTable(town: Grid) {
 }
 
 fn columns_for(carriers: [GridCarrier]) -> List<data_table.Column> {
-  var columns: List<data_table.Column> = [
+  [
     data_table.column("details.name", "Place", also_shows: ["details.directions"]),
     data_table.column("setting", "Spot", has_data: false),
-  ]
-
-  for carrier in carriers {
-    columns.push(data_table.column(carrier.id, carrier.name, has_data: false))
-  }
-
-  columns
+  ] + carriers.map(carrier => data_table.column(carrier.id, carrier.name, has_data: false))
 }
 
 view TileLink(tile: Tile, place_name: Str, carrier_name: Str) {

@@ -25,6 +25,7 @@ pub view Layout(children: view()) {
       <nav>
         <NavLink screen=""><Icon name={icons.layout_grid}/>"Coverage"</NavLink>
         <NavLink screen="week"><Icon name={icons.calendar_clock}/>"My week"</NavLink>
+        <NavLink screen="compare"><Icon name={icons.chart_bar}/>"Compare"</NavLink>
         if @profile?.is_moderator == true {
           <NavLink screen="town"><Icon name={icons.map_pin}/>"Town"</NavLink>
         }
@@ -33,7 +34,7 @@ pub view Layout(children: view()) {
         if @profile is some(profile) {
           <AccountMenu profile={profile}/>
         } else {
-          <a class="button" href="/account" aria-label="Sign in or join">"Sign in"</a>
+          <a class="button" href="/compare" aria-label="Sign in or join">"Sign in"</a>
         }
       </div>
     </header>

@@ -1,6 +1,7 @@
 // Where a resident enters the hours that they spend at each place.
 import editing { Draft }
 import icons { Icon }
+import router
 import widgets/toasts
 import ../../share/coverage { Setting }
 import ../../share/hours { Hours, TypedHours, from_typed, hours_text, whole_week }
@@ -41,6 +42,7 @@ view WeekForm(saved: List<PlaceHours>, all_places: List<Place>) {
     on.submit={
       await Server.week.save(form)
       toasts.show("Your week is saved.", kind: :success)
+      router.push("/compare")
     }
   >
     <ul class="list">

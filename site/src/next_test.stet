@@ -1,0 +1,25 @@
+// Names the untested spot where the resident spends the most hours, and takes their report there.
+import icons { Icon }
+import ../../share/coverage { Square }
+import ../../share/forecast { Stay }
+import ../../share/hours { with_unit }
+
+pub view NextTest(to_test: Stay?, on.pick: Square) {
+  <div class="card finding next-test">
+    <p class="eyebrow"><Icon name={icons.phone_outgoing}/>"Where to test next"</p>
+    if to_test is some(stay) {
+      <h2>"{stay.place_name}, {stay.spot.setting.name}"</h2>
+      <p class="muted">"At {with_unit(stay.hours)} a week, it's your biggest untested spot."</p>
+      <div class="row">
+        for entry in stay.statuses if entry.status is :untested {
+          <button on.click={on.pick(Square { spot: stay.spot, carrier_id: entry.carrier_id })}>
+            "Test {entry.carrier_name}"
+          </button>
+        }
+      </div>
+    } else {
+      <h2>"All your spots have been tested"</h2>
+      <p class="muted">"Every carrier has a result wherever you spend the week."</p>
+    }
+  </div>
+}

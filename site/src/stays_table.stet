@@ -1,0 +1,47 @@
+// The rows behind the chart: each spot in the resident's week, and how each carrier does there.
+import extra/data_table
+import ../../share/coverage { Square }
+import ../../share/forecast { Stay }
+import ../../share/hours { hours_text }
+import ../../src/outlook { CarrierOutlook }
+import ./status { StatusIcon }
+
+pub view StaysTable(stays: List<Stay>, carriers: List<CarrierOutlook>, on.pick: Square) {
+  live columns = columns_for(carriers)
+  live table = data_table.table(
+    stays,
+    stay => "{stay.spot.place_id} {stay.spot.setting.name}",
+    @columns,
+    default_sort: "-hours",
+  )
+
+  <data_table.Table table={@table} label="Your spots" cards={false} class="squares">
+    view cell(stay, field) {
+      spot_name = "{stay.place_name} {stay.spot.setting.name}"
+      if stay.statuses.first_where(it => it.carrier_id == field) is some(entry) {
+        <div class="tiles">
+          <button
+            class="plain tile toned is-{entry.status.name}"
+            aria-label="{spot_name} on {entry.carrier_name}: {entry.status.name}"
+            on.click={on.pick(Square { spot: stay.spot, carrier_id: entry.carrier_id })}
+          >
+            <StatusIcon status={entry.status}/>
+            <span class="word">{entry.status.label}</span>
+          </button>
+        </div>
+      } else if field == "hours" {
+        <span class="stay-hours">{hours_text(stay.hours)}</span>
+      } else {
+        <span class="stay-name">
+          <strong>{stay.place_name}</strong> ", {stay.spot.setting.name}"
+        </span>
+      }
+    }
+  </data_table.Table>
+  if stays.size > data_table.Query {}.page_size { <data_table.Footer table={@table}/> }
+}
+
+fn columns_for(carriers: [CarrierOutlook]) -> List<data_table.Column> {
+  [data_table.column("place_name", "Spot", cell_class: "wrap"), data_table.column("hours", "Hours")]
+    + carriers.map(carrier => data_table.column(carrier.id, carrier.name, has_data: false))
+}
