@@ -2,7 +2,7 @@
 // user themselves.
 import calls
 import unicode
-import server/backend { User }
+import server/backend { Staff, User }
 import server/private_rows
 import ../share/coverage { Square, Tally, tally_of }
 import ./state { Carrier, Place, Report, SquareKey, State, Week }
@@ -55,6 +55,13 @@ pub fn neighbors_reports(db: State, user: User, square: Square) -> List<Report> 
     none
   })
 }
+
+// Only a moderator gets reports with their keys, which say who sent them.
+pub fn signed_reports(db: State, _: Staff) -> List<((SquareKey, Text), Report)> {
+  db.reports.all().to_list()
+}
+
+pub fn signed_report(db: State, _: Staff, key: (SquareKey, Text)) -> Report? { db.reports.get(key) }
 
 // ## Weeks
 

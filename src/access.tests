@@ -1,3 +1,4 @@
+import calls { Seen }
 import server/access_test { Customer }
 import server/scenarios { anonymous }
 import server/two_worlds
@@ -9,6 +10,7 @@ import ./places { add_place, set_place_retired }
 import ./small_town { entering, report, tested_town }
 import ./week { PlaceHours }
 import ./carriers
+import ./reports
 
 // This fails if a user can see or change what's another's, or use what's only for moderators. It
 // finds each export by itself.
@@ -20,6 +22,8 @@ test "each route keeps users apart" with scenarios {
     :shared("/_calls/grid/current"),
     :shared("/_calls/places/list"),
     :shared("/_calls/reports/in_square"),
+    :shared_input("/_calls/reports/*", "place_id"),
+    :shared_input("/_calls/reports/*", "carrier_id"),
     // A chart draws on everyone's reports. The next test shows that it has nobody else's hours.
     :shared_reply("/_calls/outlook/mine"),
   ])
@@ -76,7 +80,12 @@ fn set_up_users(name: Str) -> Customer {
   side = if name == access_test.names[0] { "North" } else { "South" }
   carrier_id = admin.send(Server.carriers.add("{side} Wireless"))
   square = square_at(add_place(admin, "{side} Hall"), :indoors, carrier_id)
+
+  // The withdrawal lets the test send this same report again.
   report(user, square, :worked)
+  user.send(
+    Server.reports.withdraw(square, Seen.of(user.send(Server.reports.in_square(square)).mine))
+  )
   for resident in [copy user, copy leaver] {
     _ = resident.send(entering(resident, [
       PlaceHours { place_id: square.spot.place_id, indoors: 7 },
@@ -89,6 +98,7 @@ fn set_up_users(name: Str) -> Customer {
     staff_only: [
       "/_calls/people/*",
       "/_calls/carriers/*",
+      "/_calls/moderation/*",
       "/_calls/places/* except /_calls/places/list",
     ],
     refused: [(signed_out, "/_calls/account/my_name"), (clerk, only_for_admins)],

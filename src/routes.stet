@@ -6,6 +6,7 @@ import ./account_mail
 import ./carriers
 import ./places
 import ./grid
+import ./moderation
 import ./outlook
 import ./people
 import ./reports
@@ -25,6 +26,7 @@ pub fn add(edit router: backend.Router) {
   account.add_routes(edit router)
   carriers.add_routes(edit router)
   grid.add_routes(edit router)
+  moderation.add_routes(edit router)
   outlook.add_routes(edit router)
   places.add_routes(edit router)
   people.add_routes(edit router)

@@ -6,6 +6,7 @@ import ./account_screen
 import ./compare_screen
 import ./grid_screen
 import ./people_screen
+import ./reports_screen
 import ./reset_screens
 import ./sign_in { SignInForm }
 import ./town_screen

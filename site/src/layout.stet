@@ -23,11 +23,12 @@ pub view Layout(children: view()) {
     <header>
       <a class="brand" href="/"><Icon name={icons.radio_tower}/>"Signal Where You Need It"</a>
       <nav>
-        <NavLink screen=""><Icon name={icons.layout_grid}/>"Coverage"</NavLink>
-        <NavLink screen="week"><Icon name={icons.calendar_clock}/>"My week"</NavLink>
-        <NavLink screen="compare"><Icon name={icons.chart_bar}/>"Compare"</NavLink>
+        <NavLink href="/"><Icon name={icons.layout_grid}/>"Coverage"</NavLink>
+        <NavLink href="/week"><Icon name={icons.calendar_clock}/>"My week"</NavLink>
+        <NavLink href="/compare"><Icon name={icons.chart_bar}/>"Compare"</NavLink>
         if @profile?.is_moderator == true {
-          <NavLink screen="town"><Icon name={icons.map_pin}/>"Town"</NavLink>
+          <NavLink href="/town"><Icon name={icons.map_pin}/>"Town"</NavLink>
+          <NavLink href="/reports"><Icon name={icons.clipboard_list}/>"Reports"</NavLink>
         }
       </nav>
       <div class="row">
@@ -47,10 +48,10 @@ pub view Layout(children: view()) {
   if Server.session_ended { <title>"Sign in again"</title> }
 }
 
-view NavLink(screen: Str, children: view()) {
-  live is_current = (router.segments().first() else "") == screen
+view NavLink(href: Href, children: view()) {
+  live is_current = "/{router.segments().first() else ""}" == "{href}"
 
-  <a href="/{screen}" aria-current={if @is_current { "page" }}>
+  <a href={href} aria-current={if @is_current { "page" }}>
     children()
   </a>
 }

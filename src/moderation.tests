@@ -1,0 +1,56 @@
+import test_tabs { css }
+import server/scenarios { becomes_true }
+import ../share/coverage { square_at }
+import ./account { joined }
+import ./main { play }
+import ./people { invited }
+import ./small_town { report, small_town, tested_town }
+
+with scenarios
+
+test "a moderator finds a prankster's results and removes them, and no others" with test_tabs {
+  play(() => {
+    (town, mal) = (tested_town(), joined("mal"))
+    report(mal, square_at(town.school, :indoors, town.summit), :failed, note: "lol")
+    report(mal, square_at(town.field, :outdoors, town.prairie), :failed, "2027-02-02", "ha")
+
+    tab = invited("mo", :moderator).0.open_tab("/")
+    expect tab.texts(css(".total")) == ["1", "2", "3", "4"]
+    tab.click("Reports")
+    expect tab.count(css("tbody tr")) == 12
+    expect tab.texts(css("tbody tr:first-child > :not(:first-child)"))
+      == ["Field, outdoors", "Prairie", "Failed", "Feb 2, 2027", "mal mal@example.com", "ha"]
+
+    tab.type(css("input[type=search]"), "mal@")
+    expect becomes_true(2s, () => tab.count(css("tbody tr")) == 2)
+    tab.click(css("thead input[type=checkbox]"))
+    tab.click("Remove selected")
+    tab.click("Remove")
+    expect tab.is_visible("Removed 2 results.")
+    tab.click("Coverage")
+    expect tab.texts(css(".total")) == ["3", "2", "1", "4"]
+  })
+}
+
+test "nothing is removed if a tester has replaced a result since the moderator saw it" {
+  play(() => {
+    (town, ann, bo) = (small_town(), joined("ann"), joined("bo"))
+    square = square_at(town.school, :indoors, town.summit)
+    report(ann, square, :worked)
+    report(bo, square, :worked)
+    seen = town.admin.send(Server.moderation.reports()).map(it => it.report)
+    report(ann, square, :failed)
+    expect town.admin.send(Server.moderation.remove(seen)) fails e
+      and e.message.contains("none were removed")
+    expect town.admin.send(Server.moderation.reports()).size == 2
+  })
+}
+
+test "a resident can't see who reported, or remove a neighbor's result" {
+  play(() => {
+    (town, ann) = (tested_town(), joined("ann"))
+    seen = town.admin.send(Server.moderation.reports()).map(it => it.report)
+    expect ann.send(Server.moderation.reports()) fails e and e.kind is :forbidden
+    expect ann.send(Server.moderation.remove(seen)) fails e and e.kind is :forbidden
+  })
+}
