@@ -7,7 +7,7 @@ import ./account { joined, signed_in }
 import ./main { play }
 import ./people { invited }
 import ./places { add_place, set_place_retired }
-import ./small_town { entering, report, tested_town }
+import ./small_town { entering, report, reporting, small_town, tested_town }
 import ./week { PlaceHours }
 import ./carriers
 import ./reports
@@ -46,6 +46,22 @@ test "nobody else can tell that a resident has entered hours, not even an admin"
     // It would give her away if a place couldn't be retired while someone has hours there.
     set_place_retired(town.admin, town.school, true)
     set_place_retired(town.admin, town.school, false)
+  })
+}
+
+test "only a moderator can tell who sent a result" with scenarios {
+  set_time_limit(5m)
+  two_worlds.run(play, worlds => {
+    (town, ann, bo, ed) = (small_town(), joined("ann"), joined("bo"), joined("ed"))
+    square = square_at(town.school, :indoors, town.summit)
+    call = reporting(ann, square, :failed)
+    _ = worlds.secretly_either(
+      owner: town.admin,
+      outsiders: [copy ed, anonymous()],
+      () => ann.post_call(call),
+      () => bo.post_call(call),
+    )
+    expect ed.send(Server.reports.in_square(square)).others.size == 1
   })
 }
 
