@@ -10,10 +10,12 @@
 }
 
 .alert, .form-error { max-width: none }
+.town-lists { --column-width: 22rem }
 .short-form { max-width: 28rem }
 
 .findings { --gap: 1rem; align-items: stretch }
 .finding { display: grid; align-content: start; gap: 0.5rem }
+.finding > * { margin: 0 }
 .finding h2 { font-size: 1.375rem }
 
 .eyebrow {
@@ -70,6 +72,7 @@ fieldset[name=code] { display: contents }
 .tile {
   display: flex;
   align-items: center;
+  justify-content: start;
   gap: 0.4rem;
   padding-inline: 0.6rem;
   border-radius: 0.375rem;

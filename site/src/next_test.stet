@@ -12,7 +12,10 @@ pub view NextTest(to_test: Stay?, on.pick: Square) {
       <p class="muted">"At {with_unit(stay.hours)} a week, it's your biggest untested spot."</p>
       <div class="row">
         for entry in stay.statuses if entry.status is :untested {
-          <button on.click={on.pick(Square { spot: stay.spot, carrier_id: entry.carrier_id })}>
+          <button
+            class="primary"
+            on.click={on.pick(Square { spot: stay.spot, carrier_id: entry.carrier_id })}
+          >
             "Test {entry.carrier_name}"
           </button>
         }

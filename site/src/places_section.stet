@@ -11,7 +11,7 @@ import ./place_label { PlaceLabel }
 pub view PlacesSection(all: List<Place>) {
   var is_adding = false
 
-  <section class="wide" aria-label="Gathering places">
+  <section aria-label="Gathering places">
     <header class="row">
       <h2>"Gathering places"</h2>
       <button class="primary end" on.click={@is_adding = true}>

@@ -1,4 +1,4 @@
-// The moderators' list of every result that counts, with who sent it.
+// The moderators' list of every saved result, with who sent it.
 import fields
 import locale
 import time
@@ -54,7 +54,7 @@ view ReportsScreen() at "/reports" in Layout {
     <hgroup>
       <h1>"Reports"</h1>
       <p>
-        "Every result that counts. To stop someone reporting, disable them under "
+        "Each tester's latest results. To stop someone reporting, disable them under "
         <a href="/people">"People"</a> "."
       </p>
     </hgroup>

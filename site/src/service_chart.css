@@ -7,8 +7,9 @@ ol { display: grid; gap: 1rem }
 .key li { display: flex; align-items: center; gap: 0.4rem }
 .key .swatch { width: 1.25rem; height: 0.875rem; border-radius: 0.125rem }
 
-.heading { display: flex; align-items: baseline; gap: 0.5rem; margin-bottom: 0.5rem }
-.range { margin-inline-start: auto; font-weight: 650; white-space: nowrap }
+.heading { display: flex; flex-wrap: wrap; gap: 0 0.75rem; margin-bottom: 0.5rem }
+.name { min-width: 8rem }
+.range { font-weight: 600 }
 .parts { display: block; margin-top: 0.375rem; color: var(--muted-foreground) }
 .bar { position: relative; display: flex; height: 1.625rem }
 
@@ -30,4 +31,8 @@ ol { display: grid; gap: 1rem }
   color: var(--muted-foreground);
   font-size: 0.75rem;
   white-space: nowrap;
+}
+
+@media (width < 40rem) {
+  .name { width: 100% }
 }

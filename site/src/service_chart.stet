@@ -40,7 +40,7 @@ view CarrierBar(carrier: CarrierOutlook, total: Hours) {
   <li>
     <div class="heading">
       <strong class="name">{carrier.name}</strong>
-      <span class="range">{range_text(@week)}</span>
+      <span><span class="range">{range_text(@week)}</span> " without service"</span>
     </div>
     <div class="bar" aria-hidden="true">
       for status in @parts {

@@ -1,6 +1,7 @@
 .square-sheet { width: 28rem; max-width: 100vw }
 header { display: flex; align-items: start; justify-content: space-between; gap: 1rem }
 h2, li { overflow-wrap: anywhere }
+li { align-items: center; gap: 0.75rem }
 h2 { font-size: 1.4rem }
 
 .choices { display: grid; grid-template-columns: 1fr 1fr; gap: 0.5rem; width: 100% }

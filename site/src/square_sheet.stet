@@ -80,7 +80,7 @@ view CallFields() {
       "It failed if it didn't connect, it dropped, or you couldn't hear each other."
     </small>
   </fieldset>
-  <Field label="Day of the call" name="day" type="date" value={@today} required/>
+  <Field label="Day of the call" name="day" type="date" value={@today} max={@today} required/>
   <Field
     label="Note (optional)"
     name="note"

@@ -18,7 +18,7 @@ view TownScreen() at "/town" in Layout {
       </p>
     </hgroup>
   </header>
-  <div class="columns">
+  <div class="columns town-lists">
     <PlacesSection all={@all_places}/>
     <CarriersSection all={@all_carriers}/>
   </div>
