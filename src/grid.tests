@@ -1,10 +1,10 @@
 import test_tabs { css, open_tab }
-import server/scenarios { becomes_true }
+import server/scenarios { becomes_true, wait }
 import ../share/coverage { square_at }
 import ./account { joined, signed_in }
 import ./carriers { set_carrier_retired }
 import ./main { play }
-import ./places { set_place_retired }
+import ./places { add_place, set_place_retired }
 import ./small_town { report, tested_town }
 
 with scenarios
@@ -55,5 +55,21 @@ test "what's retired leaves the grid, and comes back with its results" with test
     set_place_retired(town.admin, town.library, false)
     set_carrier_retired(town.admin, town.summit, false)
     expect town.admin.send(Server.grid.current()) == whole_grid
+  })
+}
+
+test "an open grid takes in a new carrier, and more places than fit on a page" with test_tabs {
+  play(() => {
+    (town, tab) = (tested_town(), open_tab("/"))
+    for number in 10..34 { _ = add_place(town.admin, "Farm {number}") }
+    _ = town.admin.send(Server.carriers.add("Ridge"))
+
+    // There are now 53 spots and three carriers, and six of their squares have been tested.
+    expect becomes_true(5s, () => tab.texts(css(".total")) == ["3", "2", "1", "153"])
+    expect tab.texts(css("thead th")) == ["Place", "Spot", "Prairie", "Ridge", "Summit"]
+    wait(1s)
+    tab.click("Next page")
+    expect tab.texts(css(".place-name")) == ["Library", "School"]
+    expect tab.is_visible("School indoors on Summit: working")
   })
 }

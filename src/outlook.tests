@@ -1,7 +1,9 @@
 // Every figure here is worked out by hand, from the grid in small_town.tests.
+import calls { Edit }
 import test_tabs { css }
 import server/scenarios { TestClient, becomes_true }
 import ../share/coverage { square_at }
+import ../share/place { PlaceDetails }
 import ./account { joined }
 import ./carriers { set_carrier_retired }
 import ./main { play }
@@ -156,5 +158,24 @@ test "the table under the chart has each spot, longest first, in the chart's ord
       == ["Failing", "Working", "Working", "Untested", "Untested"]
     tab.click("Library indoors on Summit: disputed")
     expect tab.is_visible("A neighbor: “In the basement”")
+  })
+}
+
+test "a place that becomes outdoors only loses its indoor spot, even with its form open"
+    with test_tabs {
+  play(() => {
+    town = tested_town()
+    tab = teacher_in(town).open_tab("/compare")
+    tab.click("School indoors on Summit: working")
+    school = PlaceDetails { name: "School" }
+    change = Edit.of(school, PlaceDetails { ..school, is_outdoors_only: true })
+    _ = town.admin.send(Server.places.update(town.school, change))
+    expect becomes_true(5s, () => tab.has_text(css("body"), "That spot is no longer listed."))
+    expect not tab.is_visible("Send result")
+    expect tab.is_visible("This leaves out 25 hours at spots that are no longer listed.")
+    expect tab.texts(css(".range")) == ["0 to 7 hours", "2.5 to 25 hours"]
+
+    tab.visit("/week")
+    expect tab.is_visible("Now outdoors only") and tab.value("School indoors") == "25"
   })
 }

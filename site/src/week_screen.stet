@@ -52,7 +52,11 @@ view WeekForm(saved: List<PlaceHours>, all_places: List<Place>) {
         <li>
           <div>
             <PlaceLabel details={listed.details}/>
-            if listed.is_retired { <span class="badge warning">"No longer listed"</span> }
+            if listed.is_retired {
+              <span class="badge warning">"No longer listed"</span>
+            } else if listed.details.is_outdoors_only and as_saved?.indoors is not none {
+              <span class="badge warning">"Now outdoors only"</span>
+            }
           </div>
           if listed.details.has(:indoors) or as_saved?.indoors is not none {
             <HoursField
