@@ -19,7 +19,7 @@ A *spot* is a place, either indoors or outdoors.
 | A moderator | Also who sent each result, and the accounts | Also list, edit and retire places and carriers, remove results, and invite or disable residents |
 | An admin | The same as a moderator | Also give roles, and disable moderators and other admins |
 
-1. Nobody else can see my weekly hours or learn anything about them, not even a moderator or an admin.
+1. Nobody else can see my weekly hours or anything worked out from them, not even an admin.
 2. Nobody else can change my hours.
 3. My week never adds up to more than 168 hours.
 4. Only my latest result for a spot and a carrier counts. An older test never replaces a newer one.
@@ -44,3 +44,7 @@ A *spot* is a place, either indoors or outdoors.
 - Hours at a spot that's no longer listed are kept, but left out of the chart, which says so.
 - Carriers are ranked by their worst case, so that a lack of tests never helps one. One is only called
   the best if its worst case beats every other's best case.
+- Of two untested spots with equal hours, the one that lacks more carriers is named, and then the first
+  by name.
+- Hours are rounded to a hundredth. Time that isn't spent at a listed place isn't counted.
+- A disabled resident's results go on counting until a moderator removes them.
