@@ -179,3 +179,20 @@ test "a place that becomes outdoors only loses its indoor spot, even with its fo
     expect tab.is_visible("Now outdoors only") and tab.value("School indoors") == "25"
   })
 }
+
+test "a carrier that's surely beaten isn't named among those that could win" with test_tabs {
+  play(() => {
+    (town, ed) = (tested_town(), joined("ed"))
+    _ = town.admin.send(Server.carriers.add("Ridge"))
+    _ = ed.send(entering(ed, [
+      PlaceHours { place_id: town.school, indoors: 3 },
+      PlaceHours { place_id: town.field, outdoors: 1 },
+    ]))
+    tab = ed.open_tab("/compare")
+    expect tab.texts(css(".chart .name")) == ["Summit", "Prairie", "Ridge"]
+    expect tab.texts(css(".range")) == ["0 to 1 hours", "3 hours", "0 to 4 hours"]
+    expect tab.is_visible(
+      "Summit or Ridge could come out best, depending on the spots that are in doubt."
+    )
+  })
+}
