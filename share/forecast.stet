@@ -6,8 +6,11 @@ import ./hours { Hours, SpotHours }
 // Some of a person's hours, and the status that one carrier has where they spend them.
 pub data Stretch { hours: SpotHours, status: Status }
 
+// This keeps a range's worst case from being better than its best.
+pub type Doubt = Hours where it >= 0
+
 // A person's hours under one carrier, by status.
-pub data Forecast { working: Hours, failing: Hours, disputed: Hours, untested: Hours }
+pub data Forecast { working: Hours, failing: Hours, disputed: Doubt, untested: Doubt }
 
 pub fn forecast_of(stretches: [Stretch]) -> Forecast {
   claim result.working.units
@@ -56,6 +59,9 @@ pub type Standing =
 
 pub fn Forecast.standing(self, rivals: [Forecast]) -> Standing {
   claim (result is :best) == (every rival in rivals { @worst_case() < rival.best_case() })
+  claim (result is :best | :unbeaten)
+    == (every rival in rivals { @worst_case() <= rival.best_case() })
+  claim (result is :beaten) == (any rival in rivals { rival.worst_case() < @best_case() })
 
   // A carrier is never recommended over one that could still turn out better.
   claim if result is :best | :unbeaten {
@@ -67,6 +73,25 @@ pub fn Forecast.standing(self, rivals: [Forecast]) -> Standing {
   if rivals.all(rival => @worst_case() < rival.best_case()) { return :best }
   if rivals.all(rival => @worst_case() <= rival.best_case()) { return :unbeaten }
   if rivals.any(rival => rival.worst_case() < @best_case()) { :beaten } else { :in_the_running }
+}
+
+// A carrier that could still win or tie is never dropped from the verdict. Each forecast comes with
+// the hours that would really be lost, once its doubtful spots had turned out one way or the other.
+pub proof fn possible_winner_is_not_beaten(
+  own: Forecast,
+  lost: Hours,
+  rivals: [(Forecast, Hours)],
+) {
+  require could_lose(own, lost)
+  require every (rival, rival_lost) in rivals {
+    could_lose(rival, rival_lost) and lost <= rival_lost
+  }
+
+  claim own.standing(rivals.map(it => it.0)) is not :beaten
+}
+
+spec fn could_lose(week: Forecast, lost: Hours) -> Bool {
+  0 <= lost.units - week.failing.units <= week.disputed.units + week.untested.units
 }
 
 // A person's hours at one spot. `statuses` has that spot's status for each carrier.
