@@ -5,6 +5,7 @@ import unicode
 import server/backend { Staff, User }
 import server/private_rows
 import ../share/coverage { Square, Tally, tally_of }
+import ./facts { is_listed_carrier, is_tally_of }
 import ./state { Carrier, Place, Report, SquareKey, State, Week }
 
 // ## The town
@@ -15,6 +16,10 @@ pub fn places(db: State) -> List<(Text, Place)> {
 }
 
 pub fn listed_places(db: State) -> List<(Text, Place)> {
+  claim every (id, place) in result { identical(db.places.row(id), some(place)) and not place.is_retired }
+  claim every id: Text { if db.places.row(id)?.is_retired == false { any row in result { row.0 == id } } }
+  claim result.all_distinct(row => row.0)
+
   places(db).filter(((_, place)) => not place.is_retired)
 }
 
@@ -28,6 +33,10 @@ pub fn carriers(db: State) -> List<(Text, Carrier)> {
 }
 
 pub fn listed_carriers(db: State) -> List<(Text, Carrier)> {
+  claim every (id, carrier) in result { identical(db.carriers.row(id), some(carrier)) and not carrier.is_retired }
+  claim every id: Text { if is_listed_carrier(db, id) { any row in result { row.0 == id } } }
+  claim result.all_distinct(row => row.0)
+
   carriers(db).filter(((_, carrier)) => not carrier.is_retired)
 }
 
@@ -39,7 +48,24 @@ pub fn carrier(db: State, id: Str) -> Carrier {
 
 // Anyone may see how many calls worked and failed.
 pub fn tally(db: State, square: Square) -> Tally {
-  tally_of(db.reports.all().under(SquareKey(square)).values().map(report => report.call.outcome))
+  claim is_tally_of(db, square, result)
+
+  tally_of(rows_in(db, square).map(((_, report)) => report.call.outcome))
+}
+
+fn rows_in(db: State, square: Square) -> List<((SquareKey, Text), Report)> {
+  spec wanted = db.reports.entries().filter((((key, _), _)) => key == facts.key_of(square))
+  claim identical(result, wanted)
+
+  rows = db.reports.all().under(SquareKey(square)).to_list()
+  prove every row in rows { row.0.0 == facts.key_of(square) and identical(db.reports.row(row.0), some(row.1)) }
+  prove every row in rows { any saved in db.reports.entries() { saved.0 == row.0 } }
+  prove every row in rows { any saved in db.reports.entries() { identical(saved, row) } }
+  prove every row in rows { any saved in wanted { identical(saved, row) } }
+  prove every saved in wanted { rows.map(row => row.0).has(saved.0) }
+  prove every saved in wanted { any row in rows { identical(saved, row) } }
+  proof same_members_sorted(rows, wanted, (a, b) => a.0 < b.0)
+  rows
 }
 
 pub fn own_report(db: State, user: User, square: Square) -> Report? {
@@ -48,8 +74,7 @@ pub fn own_report(db: State, user: User, square: Square) -> Report? {
 
 // These come without names, since where someone tests hints at where they spend the week.
 pub fn neighbors_reports(db: State, user: User, square: Square) -> List<Report> {
-  rows = db.reports.all().under(SquareKey(square)).to_list()
-  rows.filter_map((((_, tester_id), report)) => if tester_id != user.id {
+  rows_in(db, square).filter_map((((_, tester_id), report)) => if tester_id != user.id {
     some(copy report)
   } else {
     none

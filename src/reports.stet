@@ -5,6 +5,7 @@ import server/backend { Tx, User }
 import ../share/coverage { Square, Tally }
 import ../share/test_call { TestCall, has_begun }
 import ./access
+import ./facts { is_listed_square, is_tally_of, result_of }
 import ./state { Report, SquareKey, State }
 
 // `sent_at` tells apart two reports that say the same thing.
@@ -21,6 +22,10 @@ pub data SquareReports {
 const max_age_in_days = 365
 
 export query in_square(user: User, db: State, square: Square) -> SquareReports {
+  claim succeeds == is_listed_square(db, square)
+  claim if succeeds { is_tally_of(db, square, result.tally) }
+  claim if succeeds { shows(result.mine, result_of(db, square, user.id)) }
+
   check_is_listed(db, square)
   others = access.neighbors_reports(db, user, square)
   SquareReports {
@@ -64,6 +69,10 @@ export mutation withdraw(user: User, edit db: State, square: Square, seen: Seen<
 }
 
 const changed_elsewhere = "Your result here has changed since you saw it. Check it, and try again."
+
+spec fn shows(shown: OwnReport?, saved: Report?) -> Bool {
+  shown?.call == saved?.call and shown?.sent_at == saved?.sent_at
+}
 
 fn own_report(db: State, user: User, square: Square) -> OwnReport? {
   Report { call, sent_at } = try access.own_report(db, user, square)

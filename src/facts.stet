@@ -1,0 +1,58 @@
+// What the saved rows mean, in the words of NOTES.md. The claims on queries and mutations are
+// written in these terms. They read the tables directly and call none of the code that they judge,
+// on purpose, so that one slip can't change both.
+import ../share/coverage { Outcome, Spot, Square, Status, Tally }
+import ./state { Report, SquareKey, State }
+
+// ## The town
+
+pub spec fn is_listed_spot(db: State, spot: Spot) -> Bool {
+  db.places.row(spot.place_id) is some(place)
+    and not place.is_retired
+    and not (spot.setting is :indoors and place.details.is_outdoors_only)
+}
+
+pub spec fn is_listed_carrier(db: State, id: Text) -> Bool {
+  db.carriers.row(id)?.is_retired == false
+}
+
+pub spec fn is_listed_square(db: State, square: Square) -> Bool {
+  is_listed_spot(db, square.spot) and is_listed_carrier(db, square.carrier_id)
+}
+
+// ## Results
+
+pub spec fn key_of(square: Square) -> SquareKey {
+  SquareKey {
+    place_id: square.spot.place_id,
+    is_indoors: square.spot.setting is :indoors,
+    carrier_id: square.carrier_id,
+  }
+}
+
+// A tester has at most one result in a square, and that's the one that counts.
+pub spec fn result_of(db: State, square: Square, tester_id: Text) -> Report? {
+  db.reports.row((key_of(square), tester_id))
+}
+
+pub spec fn someone_says(db: State, square: Square, outcome: Outcome) -> Bool {
+  any tester_id: Text { result_of(db, square, tester_id) is some(report) and report.call.outcome == outcome }
+}
+
+pub spec fn number_saying(db: State, square: Square, outcome: Outcome) -> Int {
+  db.reports.entries().count((((key, _), report)) => key == key_of(square) and report.call.outcome == outcome)
+}
+
+pub spec fn status_of(db: State, square: Square) -> Status {
+  if someone_says(db, square, :failed) {
+    if someone_says(db, square, :worked) { :disputed } else { :failing }
+  } else {
+    if someone_says(db, square, :worked) { :working } else { :untested }
+  }
+}
+
+pub spec fn is_tally_of(db: State, square: Square, tally: Tally) -> Bool {
+  tally.worked == number_saying(db, square, :worked)
+    and tally.failed == number_saying(db, square, :failed)
+    and tally.status() == status_of(db, square)
+}
