@@ -31,7 +31,10 @@ pub fn PlaceDetails.has(self, setting: Setting) -> Bool {
 }
 
 pub fn PlaceDetails.spots(self, place_id: Str) -> List<Spot> {
-  claim every spot: Spot { result.has(spot) == (spot.place_id == place_id and @has(spot.setting)) }
+  claim every spot: Spot {
+    result.has(spot) == (spot.place_id == place_id and @has(spot.setting))
+  }
+
   claim result.all_distinct(spot => spot)
 
   Setting.all.filter(setting => @has(setting)).map(setting => Spot { place_id, setting })

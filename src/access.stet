@@ -16,8 +16,16 @@ pub fn places(db: State) -> List<(Text, Place)> {
 }
 
 pub fn listed_places(db: State) -> List<(Text, Place)> {
-  claim every (id, place) in result { identical(db.places.row(id), some(place)) and not place.is_retired }
-  claim every id: Text { if db.places.row(id)?.is_retired == false { any row in result { row.0 == id } } }
+  claim every (id, place) in result {
+    identical(db.places.row(id), some(place)) and not place.is_retired
+  }
+
+  claim every id: Text {
+    if db.places.row(id)?.is_retired == false {
+      any row in result { row.0 == id }
+    }
+  }
+
   claim result.all_distinct(row => row.0)
 
   places(db).filter(((_, place)) => not place.is_retired)
@@ -33,8 +41,16 @@ pub fn carriers(db: State) -> List<(Text, Carrier)> {
 }
 
 pub fn listed_carriers(db: State) -> List<(Text, Carrier)> {
-  claim every (id, carrier) in result { identical(db.carriers.row(id), some(carrier)) and not carrier.is_retired }
-  claim every id: Text { if is_listed_carrier(db, id) { any row in result { row.0 == id } } }
+  claim every (id, carrier) in result {
+    identical(db.carriers.row(id), some(carrier)) and not carrier.is_retired
+  }
+
+  claim every id: Text {
+    if is_listed_carrier(db, id) {
+      any row in result { row.0 == id }
+    }
+  }
+
   claim result.all_distinct(row => row.0)
 
   carriers(db).filter(((_, carrier)) => not carrier.is_retired)
@@ -58,12 +74,27 @@ fn rows_in(db: State, square: Square) -> List<((SquareKey, Text), Report)> {
   claim identical(result, wanted)
 
   rows = db.reports.all().under(SquareKey(square)).to_list()
-  prove every row in rows { row.0.0 == facts.key_of(square) and identical(db.reports.row(row.0), some(row.1)) }
-  prove every row in rows { any saved in db.reports.entries() { saved.0 == row.0 } }
-  prove every row in rows { any saved in db.reports.entries() { identical(saved, row) } }
-  prove every row in rows { any saved in wanted { identical(saved, row) } }
+  prove every row in rows {
+    row.0.0 == facts.key_of(square) and identical(db.reports.row(row.0), some(row.1))
+  }
+
+  prove every row in rows {
+    any saved in db.reports.entries() { saved.0 == row.0 }
+  }
+
+  prove every row in rows {
+    any saved in db.reports.entries() { identical(saved, row) }
+  }
+
+  prove every row in rows {
+    any saved in wanted { identical(saved, row) }
+  }
+
   prove every saved in wanted { rows.map(row => row.0).has(saved.0) }
-  prove every saved in wanted { any row in rows { identical(saved, row) } }
+  prove every saved in wanted {
+    any row in rows { identical(saved, row) }
+  }
+
   proof same_members_sorted(rows, wanted, (a, b) => a.0 < b.0)
   rows
 }
@@ -93,6 +124,7 @@ pub fn signed_report(db: State, _: Staff, key: (SquareKey, Text)) -> Report? { d
 // No role gives anyone a way into another's week.
 pub fn own_week(db: State, user: User) -> Week {
   claim if db.weeks.row(user.id)?.owner != user.id { result.hours.size == 0 }
+  claim identical(result, facts.week_of(db, user.id))
 
   stored = db.weeks.get(user.id) else return Week {}
   stored.read(private_rows.read_as(user.id)) else Week {}

@@ -1,8 +1,9 @@
 // What the saved rows mean, in the words of NOTES.md. The claims on queries and mutations are
 // written in these terms. They read the tables directly and call none of the code that they judge,
 // on purpose, so that one slip can't change both.
+import server/private_rows
 import ../share/coverage { Outcome, Spot, Square, Status, Tally }
-import ./state { Report, SquareKey, State }
+import ./state { Report, SquareKey, State, Week }
 
 // ## The town
 
@@ -36,11 +37,14 @@ pub spec fn result_of(db: State, square: Square, tester_id: Text) -> Report? {
 }
 
 pub spec fn someone_says(db: State, square: Square, outcome: Outcome) -> Bool {
-  any tester_id: Text { result_of(db, square, tester_id) is some(report) and report.call.outcome == outcome }
+  any tester_id: Text {
+    result_of(db, square, tester_id) is some(report) and report.call.outcome == outcome
+  }
 }
 
 pub spec fn number_saying(db: State, square: Square, outcome: Outcome) -> Int {
-  db.reports.entries().count((((key, _), report)) => key == key_of(square) and report.call.outcome == outcome)
+  db.reports.entries()
+    .count((((key, _), report)) => key == key_of(square) and report.call.outcome == outcome)
 }
 
 pub spec fn status_of(db: State, square: Square) -> Status {
@@ -55,4 +59,18 @@ pub spec fn is_tally_of(db: State, square: Square, tally: Tally) -> Bool {
   tally.worked == number_saying(db, square, :worked)
     and tally.failed == number_saying(db, square, :failed)
     and tally.status() == status_of(db, square)
+}
+
+// One carrier without a result is enough.
+pub spec fn is_untested(db: State, spot: Spot) -> Bool {
+  any carrier_id: Text {
+    is_listed_carrier(db, carrier_id) and status_of(db, Square { spot, carrier_id }) is :untested
+  }
+}
+
+// ## Weeks
+
+pub spec fn week_of(db: State, user_id: Text) -> Week {
+  stored = db.weeks.row(user_id) else return Week {}
+  stored.read(private_rows.read_as(user_id)) else Week {}
 }

@@ -5,7 +5,9 @@ import ../share/forecast {
   CarrierStatus, Forecast, Standing, Stay, Stretch, forecast_of, spot_to_test,
 }
 import ../share/hours { Hours }
+import ../share/place { PlaceDetails }
 import ./access
+import ./facts { is_listed_carrier, is_listed_spot, is_untested, status_of, week_of }
 import ./state { Carrier, State, Week, total_of }
 
 pub data CarrierOutlook { key id: Text, name: Text, forecast: Forecast, standing: Standing }
@@ -19,6 +21,26 @@ pub data Outlook {
 }
 
 export query mine(user: User, db: State) -> Outlook {
+  spec saved = week_of(db, user.id)
+  claim succeeds and are_stays_of(db, saved, result.stays)
+  claim succeeds and every stay in result.stays {
+    every entry in stay.statuses {
+      entry.status == status_of(db, Square { spot: stay.spot, carrier_id: entry.carrier_id })
+    }
+  }
+
+  // The spot to test is one of mine that's untested, and no other such spot has more of my hours.
+  claim succeeds
+    and if result.to_test is some(chosen) {
+      result.stays.has(chosen) and is_untested(db, chosen.spot)
+    }
+
+  claim succeeds and every spot, hours in saved.hours {
+    if is_listed_spot(db, spot) and is_untested(db, spot) {
+      result.to_test is some(chosen) and hours <= chosen.hours
+    }
+  }
+
   (week, carriers) = (access.own_week(db, user), access.listed_carriers(db))
   stays = stays_in(db, week, carriers)
   counted = Hours.units(stays.sum(stay => stay.hours.units))
@@ -31,22 +53,86 @@ export query mine(user: User, db: State) -> Outlook {
   }
 }
 
+// Each listed spot of the week comes just once, with its own hours.
+spec fn are_stays_of(db: State, week: Week, stays: [Stay]) -> Bool {
+  stays.all_distinct(stay => stay.spot)
+    and (every stay in stays {
+      is_listed_spot(db, stay.spot) and week.hours.get(stay.spot) == stay.hours
+    })
+    and every spot, _ in week.hours {
+      if is_listed_spot(db, spot) {
+        any stay in stays { stay.spot == spot }
+      }
+    }
+}
+
 // Each stay's statuses are in the order of `carriers`.
 fn stays_in(db: State, week: Week, carriers: [(Text, Carrier)]) -> List<Stay> {
-  access.listed_places(db).flat_map(((place_id, place)) => {
-    place.details.spots(place_id).filter_map(spot => {
-      hours = try week.hours.get(spot)
-      some(Stay {
-        spot,
-        place_name: place.details.name,
-        hours,
-        statuses: statuses_at(db, spot, carriers),
-      })
-    })
+  claim are_stays_of(db, week, result)
+  claim every stay in result { are_statuses_at(db, stay.spot, carriers, stay.statuses) }
+
+  places = access.listed_places(db)
+  var stays = List<Stay>()
+  for done, (id, place) in places {
+    invariant stays.all_distinct(stay => stay.spot)
+    invariant every stay in stays {
+      any i in 0..done { places[i].0 == stay.spot.place_id }
+    }
+
+    invariant every i in 0..done { covers(stays, week, places[i].0, places[i].1.details) }
+
+    stays.append(stays_at(db, week, carriers, id, place.details))
+  }
+
+  stays
+}
+
+fn stays_at(
+  db: State,
+  week: Week,
+  carriers: [(Text, Carrier)],
+  place_id: Str,
+  place: PlaceDetails,
+) -> List<Stay> {
+  claim result.all_distinct(stay => stay.spot)
+  claim every stay in result {
+    stay.spot.place_id == place_id
+      and place.has(stay.spot.setting)
+      and week.hours.get(stay.spot) == stay.hours
+  }
+
+  claim covers(result, week, place_id, place)
+  claim every stay in result { are_statuses_at(db, stay.spot, carriers, stay.statuses) }
+
+  place.spots(place_id).filter_map(spot => {
+    hours = try week.hours.get(spot)
+    some(Stay { spot, place_name: place.name, hours, statuses: statuses_at(db, spot, carriers) })
   })
 }
 
+spec fn covers(stays: [Stay], week: Week, place_id: Str, place: PlaceDetails) -> Bool {
+  every spot, _ in week.hours {
+    if spot.place_id == place_id and place.has(spot.setting) {
+      any stay in stays { stay.spot == spot }
+    }
+  }
+}
+
+spec fn are_statuses_at(
+  db: State,
+  spot: Spot,
+  carriers: [(Text, Carrier)],
+  statuses: [CarrierStatus],
+) -> Bool {
+  statuses.size == carriers.size and every i, entry in statuses {
+    entry.carrier_id == carriers[i].0
+      and entry.status == status_of(db, Square { spot, carrier_id: entry.carrier_id })
+  }
+}
+
 fn statuses_at(db: State, spot: Spot, carriers: [(Text, Carrier)]) -> List<CarrierStatus> {
+  claim are_statuses_at(db, spot, carriers, result)
+
   carriers.map(((carrier_id, carrier)) => CarrierStatus {
     carrier_id,
     carrier_name: carrier.name,
