@@ -15,6 +15,10 @@ pub data Forecast { working: Hours, failing: Hours, disputed: Doubt, untested: D
 pub fn forecast_of(stretches: [Stretch]) -> Forecast {
   claim result.working.units
     == stretches.sum(it => if it.status is :working { it.hours.units } else { 0 })
+  claim result.disputed.units
+    == stretches.sum(it => if it.status is :disputed { it.hours.units } else { 0 })
+  claim result.untested.units
+    == stretches.sum(it => if it.status is :untested { it.hours.units } else { 0 })
   claim result.best_case().units
     == stretches.sum(it => if it.status is :failing { it.hours.units } else { 0 })
   claim result.worst_case().units

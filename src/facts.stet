@@ -74,3 +74,15 @@ pub spec fn week_of(db: State, user_id: Text) -> Week {
   stored = db.weeks.row(user_id) else return Week {}
   stored.read(private_rows.read_as(user_id)) else Week {}
 }
+
+// The week's hours at listed spots, in hundredths.
+pub spec fn listed_time(db: State, week: Week) -> Int {
+  week.hours.entry_list().filter(it => is_listed_spot(db, it.key)).sum(it => it.value.units)
+}
+
+// The part of those at which the carrier has this status.
+pub spec fn time_with(db: State, week: Week, carrier_id: Text, status: Status) -> Int {
+  week.hours.entry_list().filter(it => is_listed_spot(db, it.key)).sum(it => {
+    if status_of(db, Square { spot: it.key, carrier_id }) == status { it.value.units } else { 0 }
+  })
+}

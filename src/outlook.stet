@@ -1,13 +1,17 @@
 // How each carrier would serve the caller's own week.
+part proofs/outlook
+
 import server/backend { User }
-import ../share/coverage { Spot, Square }
+import ../share/coverage { Spot, Square, Status }
 import ../share/forecast {
   CarrierStatus, Forecast, Standing, Stay, Stretch, forecast_of, spot_to_test,
 }
 import ../share/hours { Hours }
 import ../share/place { PlaceDetails }
 import ./access
-import ./facts { is_listed_carrier, is_listed_spot, is_untested, status_of, week_of }
+import ./facts {
+  is_listed_carrier, is_listed_spot, is_untested, listed_time, status_of, time_with, week_of,
+}
 import ./state { Carrier, State, Week, total_of }
 
 pub data CarrierOutlook { key id: Text, name: Text, forecast: Forecast, standing: Standing }
@@ -29,6 +33,19 @@ export query mine(user: User, db: State) -> Outlook {
     }
   }
 
+  // Under each listed carrier, each of my hours at a listed spot is counted once, by its status.
+  claim succeeds
+    and every carrier in result.carriers { is_forecast_of(db, saved, carrier.id, carrier.forecast) }
+  claim succeeds and result.carriers.all_distinct(carrier => carrier.id)
+  claim succeeds and every id: Text {
+    is_listed_carrier(db, id) == (any carrier in result.carriers { carrier.id == id })
+  }
+
+  // The rest of my hours are said to be left out.
+  claim succeeds and result.counted.units == listed_time(db, saved)
+  claim succeeds
+    and result.counted.units + result.left_out.units == saved.hours.values().sum(it => it.units)
+
   // The spot to test is one of mine that's untested, and no other such spot has more of my hours.
   claim succeeds
     and if result.to_test is some(chosen) {
@@ -44,6 +61,15 @@ export query mine(user: User, db: State) -> Outlook {
   (week, carriers) = (access.own_week(db, user), access.listed_carriers(db))
   stays = stays_in(db, week, carriers)
   counted = Hours.units(stays.sum(stay => stay.hours.units))
+  proof stays_are_the_listed_hours(db, week, stays)
+  prove every i, (id, _) in carriers {
+    every status: Status {
+      time_under(stays, i, status) == time_with(db, week, id, status)
+    }
+  } by {
+    counts_each_hour_once(db, week, stays, i, id, status)
+  }
+
   Outlook {
     carriers: ranked(carriers, stays),
     stays,
@@ -51,6 +77,13 @@ export query mine(user: User, db: State) -> Outlook {
     counted,
     left_out: total_of(week.hours) - counted,
   }
+}
+
+spec fn is_forecast_of(db: State, week: Week, carrier_id: Text, forecast: Forecast) -> Bool {
+  forecast.working.units == time_with(db, week, carrier_id, :working)
+    and forecast.failing.units == time_with(db, week, carrier_id, :failing)
+    and forecast.disputed.units == time_with(db, week, carrier_id, :disputed)
+    and forecast.untested.units == time_with(db, week, carrier_id, :untested)
 }
 
 // Each listed spot of the week comes just once, with its own hours.
@@ -110,26 +143,6 @@ fn stays_at(
   })
 }
 
-spec fn covers(stays: [Stay], week: Week, place_id: Str, place: PlaceDetails) -> Bool {
-  every spot, _ in week.hours {
-    if spot.place_id == place_id and place.has(spot.setting) {
-      any stay in stays { stay.spot == spot }
-    }
-  }
-}
-
-spec fn are_statuses_at(
-  db: State,
-  spot: Spot,
-  carriers: [(Text, Carrier)],
-  statuses: [CarrierStatus],
-) -> Bool {
-  statuses.size == carriers.size and every i, entry in statuses {
-    entry.carrier_id == carriers[i].0
-      and entry.status == status_of(db, Square { spot, carrier_id: entry.carrier_id })
-  }
-}
-
 fn statuses_at(db: State, spot: Spot, carriers: [(Text, Carrier)]) -> List<CarrierStatus> {
   claim are_statuses_at(db, spot, carriers, result)
 
@@ -142,10 +155,20 @@ fn statuses_at(db: State, spot: Spot, carriers: [(Text, Carrier)]) -> List<Carri
 
 // Going by the worst case means that a lack of tests never moves a carrier up.
 fn ranked(carriers: [(Text, Carrier)], stays: [Stay]) -> List<CarrierOutlook> {
-  forecasts = List.filled_by(carriers.size, i => {
-    forecast_of(stays.map(stay => Stretch { hours: stay.hours, status: stay.statuses[i].status }))
-  })
+  claim result.size == carriers.size
+  claim every shown in result {
+    any i in 0..carriers.size {
+      shown.id == carriers[i].0 and adds_up(stays, i, shown.forecast)
+    }
+  }
 
+  claim every (id, _) in carriers {
+    any shown in result { shown.id == id }
+  }
+
+  claim if carriers.all_distinct(row => row.0) { result.all_distinct(shown => shown.id) }
+
+  forecasts = List.filled_by(carriers.size, i => forecast_under(stays, i))
   var outlooks = List<CarrierOutlook>()
   for i, (id, carrier) in carriers {
     standing = forecasts[i].standing(forecasts[..i] + forecasts[i + 1..])
@@ -153,4 +176,13 @@ fn ranked(carriers: [(Text, Carrier)], stays: [Stay]) -> List<CarrierOutlook> {
   }
 
   outlooks.sorted_by(it => (it.forecast.worst_case().units, it.forecast.best_case().units))
+}
+
+fn forecast_under(stays: [Stay], column: Int) -> Forecast {
+  claim adds_up(stays, column, result)
+
+  forecast_of(stays.map(stay => Stretch {
+    hours: stay.hours,
+    status: stay.statuses[column].status,
+  }))
 }
