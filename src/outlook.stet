@@ -41,6 +41,10 @@ export query mine(user: User, db: State) -> Outlook {
     is_listed_carrier(db, id) == (any carrier in result.carriers { carrier.id == id })
   }
 
+  // Each carrier is rated against all of the others, and the best worst case comes first.
+  claim succeeds and every carrier in result.carriers { is_rated_among(carrier, result.carriers) }
+  claim succeeds and are_in_order(result.carriers)
+
   // The rest of my hours are said to be left out.
   claim succeeds and result.counted.units == listed_time(db, saved)
   claim succeeds
@@ -84,6 +88,35 @@ spec fn is_forecast_of(db: State, week: Week, carrier_id: Text, forecast: Foreca
     and forecast.failing.units == time_with(db, week, carrier_id, :failing)
     and forecast.disputed.units == time_with(db, week, carrier_id, :disputed)
     and forecast.untested.units == time_with(db, week, carrier_id, :untested)
+}
+
+spec fn least_lost(week: Forecast) -> Int { week.failing.units }
+
+spec fn most_lost(week: Forecast) -> Int {
+  week.failing.units + week.disputed.units + week.untested.units
+}
+
+spec fn is_rated_among(own: CarrierOutlook, all: [CarrierOutlook]) -> Bool {
+  is_best = every rival in all {
+    rival.id == own.id or most_lost(own.forecast) < least_lost(rival.forecast)
+  }
+
+  is_unbeaten = every rival in all {
+    rival.id == own.id or most_lost(own.forecast) <= least_lost(rival.forecast)
+  }
+
+  is_beaten = any rival in all { most_lost(rival.forecast) < least_lost(own.forecast) }
+  (own.standing is :best) == is_best
+    and (own.standing is :best | :unbeaten) == is_unbeaten
+    and (own.standing is :beaten) == is_beaten
+}
+
+spec fn are_in_order(carriers: [CarrierOutlook]) -> Bool {
+  every i in 1..carriers.size {
+    (above, below) = (carriers[i - 1].forecast, carriers[i].forecast)
+    most_lost(above) < most_lost(below)
+      or (most_lost(above) == most_lost(below) and least_lost(above) <= least_lost(below))
+  }
 }
 
 // Each listed spot of the week comes just once, with its own hours.
@@ -167,15 +200,42 @@ fn ranked(carriers: [(Text, Carrier)], stays: [Stay]) -> List<CarrierOutlook> {
   }
 
   claim if carriers.all_distinct(row => row.0) { result.all_distinct(shown => shown.id) }
+  claim if carriers.all_distinct(row => row.0) {
+    every shown in result { is_rated_among(shown, result) }
+  }
+
+  claim are_in_order(result)
 
   forecasts = List.filled_by(carriers.size, i => forecast_under(stays, i))
   var outlooks = List<CarrierOutlook>()
   for i, (id, carrier) in carriers {
-    standing = forecasts[i].standing(forecasts[..i] + forecasts[i + 1..])
+    invariant outlooks.size == i
+    invariant every j, shown in outlooks {
+      shown.id == carriers[j].0
+        and shown.forecast == forecasts[j]
+        and is_rated_at(forecasts, j, shown.standing)
+    }
+
+    standing = standing_at(forecasts, i)
     outlooks.push(CarrierOutlook { id, name: carrier.name, forecast: forecasts[i], standing })
   }
 
+  prove if carriers.all_distinct(row => row.0) {
+    every shown in outlooks { is_rated_among(shown, outlooks) }
+  }
+
   outlooks.sorted_by(it => (it.forecast.worst_case().units, it.forecast.best_case().units))
+}
+
+fn standing_at(forecasts: [Forecast], at: Int) -> Standing {
+  claim is_rated_at(forecasts, at, result)
+
+  rivals = forecasts[..at] + forecasts[at + 1..]
+  prove every i, rival in forecasts {
+    i == at or rival == rivals[if i < at { i } else { i - 1 }]
+  }
+
+  forecasts[at].standing(rivals)
 }
 
 fn forecast_under(stays: [Stay], column: Int) -> Forecast {

@@ -34,6 +34,16 @@ spec fn adds_up(stays: [Stay], column: Int, forecast: Forecast) -> Bool {
     and forecast.untested.units == time_under(stays, column, :untested)
 }
 
+// `is_rated_among`, by position and not by id.
+spec fn is_rated_at(all: [Forecast], at: Int, standing: Standing) -> Bool {
+  is_best = every i, rival in all { i == at or most_lost(all[at]) < least_lost(rival) }
+  is_unbeaten = every i, rival in all { i == at or most_lost(all[at]) <= least_lost(rival) }
+  is_beaten = any rival in all { most_lost(rival) < least_lost(all[at]) }
+  (standing is :best) == is_best
+    and (standing is :best | :unbeaten) == is_unbeaten
+    and (standing is :beaten) == is_beaten
+}
+
 proof fn stays_are_the_listed_hours(db: State, week: Week, stays: [Stay]) {
   require are_stays_of(db, week, stays)
 
