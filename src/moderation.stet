@@ -5,7 +5,8 @@ import ../share/coverage { Square }
 import ../share/test_call { TestCall }
 import ./access
 import ./account
-import ./state { SquareKey, State }
+import ./facts { key_of, result_of }
+import ./state { Report, SquareKey, State }
 
 // A report as a moderator saw it when they chose to remove it.
 pub data SignedReport { square: Square, tester_id: Text, call: TestCall, sent_at: Moment }
@@ -31,6 +32,26 @@ export query reports(moderator: Staff, db: State) -> List<ListedReport> {
 
 // Removes all of them or none. One that has already gone is no obstacle.
 export mutation remove(moderator: Staff, edit db: State, seen: List<SignedReport>) {
+  spec is_current = every report in seen {
+    if result_of(old db, report.square, report.tester_id) is some(saved) {
+      says_the_same(report, saved)
+    }
+  }
+
+  claim if is_current { succeeds }
+  claim if succeeds {
+    every report in seen { result_of(db, report.square, report.tester_id) is none }
+  }
+
+  // No result goes unless the moderator saw that very one.
+  claim every key: (SquareKey, Text) {
+    db.reports.row(key) == (old db).reports.row(key) or any report in seen {
+      key == (key_of(report.square), report.tester_id)
+        and (old db).reports.row(key) is some(saved)
+        and says_the_same(report, saved)
+    }
+  }
+
   for report in seen {
     key = (SquareKey(report.square), copy report.tester_id)
     saved = access.signed_report(db, moderator, key) else continue
@@ -40,4 +61,8 @@ export mutation remove(moderator: Staff, edit db: State, seen: List<SignedReport
 
     db.reports.remove(key)
   }
+}
+
+spec fn says_the_same(seen: SignedReport, saved: Report) -> Bool {
+  seen.call == saved.call and seen.sent_at == saved.sent_at
 }
