@@ -46,5 +46,6 @@ A *spot* is a place, either indoors or outdoors.
   the best if its worst case beats every other's best case.
 - Of two untested spots with equal hours, the one that lacks more carriers is named, and then the first
   by name.
+- A week that lists a place twice is refused.
 - Hours are rounded to a hundredth. Time that isn't spent at a listed place isn't counted.
 - A disabled resident's results go on counting until a moderator removes them.

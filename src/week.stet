@@ -29,6 +29,7 @@ export mutation save(
     fail calls.not_found("There's no such place.")
   }
 
+  if has_repeats(rows) { fail calls.invalid("That lists a place twice.") }
   hours = hours_by_spot(rows)
   total = total_of(hours)
   if total > whole_week {
@@ -48,6 +49,16 @@ fn rows_for(week: Week, places: [(Text, state.Place)]) -> List<PlaceHours> {
     if place.is_retired and indoors is none and outdoors is none { return none }
     some(PlaceHours { place_id, indoors, outdoors })
   })
+}
+
+fn has_repeats(rows: [PlaceHours]) -> Bool {
+  var ids = Set<Text>()
+  for row in rows {
+    if ids.has(row.place_id) { return true }
+    ids.add(row.place_id)
+  }
+
+  false
 }
 
 fn hours_by_spot(rows: [PlaceHours]) -> Map<Spot, SpotHours> {

@@ -38,6 +38,19 @@ test "a week can have 168 hours and no more, all at real places" {
   })
 }
 
+test "a week that lists a place twice is refused, and not saved without one of its rows" {
+  play(() => {
+    (town, ann) = (small_town(), joined("ann"))
+    blank = rows_of(ann)
+    twice = entering(ann, [
+      PlaceHours { place_id: town.school, indoors: 100 },
+      PlaceHours { place_id: town.school, indoors: 90 },
+    ])
+    expect ann.send(twice) fails e and e.message == "That lists a place twice."
+    expect rows_of(ann) == blank
+  })
+}
+
 test "a save from a screen that's out of date doesn't overwrite a newer one" {
   play(() => {
     (town, ann) = (small_town(), joined("ann"))
