@@ -12,7 +12,14 @@ pub type TypedHours = F64 where 0.0 <= it <= 168.0, "Enter from 0 to 168 hours."
 
 pub fn as_typed(hours: SpotHours) -> TypedHours { F64(hours.units) / 100.0 }
 
+// What was typed, in hundredths of an hour.
+pub spec fn hundredths(typed: TypedHours?) -> Int {
+  Hours.from_float(typed else 0.0, :half_up)?.units else 0
+}
+
 pub fn from_typed(typed: TypedHours?) -> SpotHours {
+  claim result.units == hundredths(typed)
+
   Hours.from_float(typed else 0.0, :half_up) else panic("168 hours fit in a Decimal")
 }
 

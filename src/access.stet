@@ -12,6 +12,12 @@ import ./state { Carrier, Place, Report, SquareKey, State, Week }
 
 // Anyone may see the places. They come in order of name, each with its id.
 pub fn places(db: State) -> List<(Text, Place)> {
+  claim every id: Text {
+    if db.places.row(id) is some(saved) {
+      any row in result { identical(row, (id, saved)) }
+    }
+  }
+
   db.places.all().to_list().sorted_by(((_, place)) => unicode.name_key(place.details.name))
 }
 

@@ -3,8 +3,11 @@ import calls { Edit }
 import server/backend { User }
 import server/private_rows { Private }
 import ../share/coverage { Setting, Spot }
-import ../share/hours { SpotHours, TypedHours, as_typed, from_typed, whole_week, with_unit }
+import ../share/hours {
+  SpotHours, TypedHours, as_typed, from_typed, hundredths, whole_week, with_unit,
+}
 import ./access
+import ./facts { week_of }
 import ./state { State, Week, total_of }
 
 // One row of the form. A blank is the same as no hours.
@@ -15,6 +18,8 @@ pub data PlaceHours {
 }
 
 export query mine(user: User, db: State) -> List<PlaceHours> {
+  claim succeeds and shows(db, week_of(db, user.id), result)
+
   rows_for(access.own_week(db, user), access.places(db))
 }
 
@@ -23,6 +28,16 @@ export mutation save(
   edit db: State,
   change: Edit<List<PlaceHours>>,
 ) -> List<PlaceHours> {
+  // `over` gives what was typed, unless the form is out of date.
+  claim if change.over(mine(user, old db)) returns typed {
+    succeeds == is_valid(old db, typed)
+      and if succeeds { has_just(week_of(db, user.id).hours, typed) }
+  } else {
+    fails
+  }
+
+  claim if succeeds { shows(db, week_of(db, user.id), result) }
+
   places = access.places(db)
   rows = change.over(rows_for(access.own_week(db, user), places))
   if not rows.all(row => db.places.has(row.place_id)) {
@@ -41,8 +56,59 @@ export mutation save(
   rows_for(week, places)
 }
 
+spec fn is_valid(db: State, rows: [PlaceHours]) -> Bool {
+  rows.all_distinct(row => row.place_id)
+    and (every row in rows { db.places.row(row.place_id) is not none })
+    and typed_time(rows) <= 168 * 100
+}
+
+spec fn typed_time(rows: [PlaceHours]) -> Int {
+  rows.sum(row => hundredths(row.indoors) + hundredths(row.outdoors))
+}
+
+// Each row's hours are at its own two spots, and there are no others.
+spec fn has_just(hours: Map<Spot, SpotHours>, rows: [PlaceHours]) -> Bool {
+  (every spot, spent in hours {
+    spent > 0 and any row in rows { row.place_id == spot.place_id }
+  })
+    and every row in rows {
+      indoors = hours.get(Spot { place_id: row.place_id, setting: :indoors })?.units else 0
+      outdoors = hours.get(Spot { place_id: row.place_id, setting: :outdoors })?.units else 0
+      indoors == hundredths(row.indoors) and outdoors == hundredths(row.outdoors)
+    }
+}
+
+// A save replaces the whole week, so hours that the form didn't show would be lost.
+spec fn shows(db: State, week: Week, rows: [PlaceHours]) -> Bool {
+  (every row in rows { is_row_of(week, row) }) and every spot: Spot {
+    if db.places.row(spot.place_id) is some(place)
+        and (week.hours.has(spot) or not place.is_retired) {
+      any row in rows { row.place_id == spot.place_id }
+    }
+  }
+}
+
+spec fn is_row_of(week: Week, row: PlaceHours) -> Bool {
+  identical(row.indoors, field_for(week, Spot { place_id: row.place_id, setting: :indoors }))
+    and identical(row.outdoors, field_for(week, Spot {
+      place_id: row.place_id,
+      setting: :outdoors,
+    }))
+}
+
+spec fn field_for(week: Week, spot: Spot) -> TypedHours? { as_typed(try week.hours.get(spot)) }
+
 // A retired place keeps its row for as long as it has hours, so that they can be cleared.
 fn rows_for(week: Week, places: [(Text, state.Place)]) -> List<PlaceHours> {
+  claim every row in result { is_row_of(week, row) }
+  claim every (place_id, place) in places {
+    every setting: Setting {
+      if week.hours.has(Spot { place_id, setting }) or not place.is_retired {
+        any row in result { row.place_id == place_id }
+      }
+    }
+  }
+
   places.filter_map(((place_id, place)) => {
     indoors = week.hours.get(Spot { place_id, setting: :indoors }).map(it => as_typed(it))
     outdoors = week.hours.get(Spot { place_id, setting: :outdoors }).map(it => as_typed(it))
@@ -52,8 +118,15 @@ fn rows_for(week: Week, places: [(Text, state.Place)]) -> List<PlaceHours> {
 }
 
 fn has_repeats(rows: [PlaceHours]) -> Bool {
+  claim result != rows.all_distinct(row => row.place_id)
+
   var ids = Set<Text>()
-  for row in rows {
+  for done, row in rows {
+    invariant rows[..done].all_distinct(it => it.place_id)
+    invariant every id: Text {
+      ids.has(id) == any i in 0..done { rows[i].place_id == id }
+    }
+
     if ids.has(row.place_id) { return true }
     ids.add(row.place_id)
   }
@@ -62,11 +135,23 @@ fn has_repeats(rows: [PlaceHours]) -> Bool {
 }
 
 fn hours_by_spot(rows: [PlaceHours]) -> Map<Spot, SpotHours> {
+  proved require rows.all_distinct(row => row.place_id)
+  claim has_just(result, rows)
+  claim result.values().sum(it => it.units) == typed_time(rows)
+
   var by_spot = Map<Spot, SpotHours>()
-  for row in rows {
-    for setting in Setting.all {
-      hours = from_typed(if setting is :indoors { row.indoors } else { row.outdoors })
-      if hours > 0 { by_spot[Spot { place_id: row.place_id, setting }] = hours }
+  for done, row in rows {
+    invariant has_just(by_spot, rows[..done])
+    invariant by_spot.values().sum(it => it.units) == typed_time(rows[..done])
+
+    (indoors, outdoors) = (from_typed(row.indoors), from_typed(row.outdoors))
+    prove every spot, _ in by_spot { spot.place_id != row.place_id }
+    if indoors > 0 {
+      by_spot[Spot { place_id: row.place_id, setting: :indoors }] = indoors
+    }
+
+    if outdoors > 0 {
+      by_spot[Spot { place_id: row.place_id, setting: :outdoors }] = outdoors
     }
   }
 
