@@ -129,9 +129,9 @@ pub fn signed_report(db: State, _: Staff, key: (SquareKey, Text)) -> Report? { d
 
 // No role gives anyone a way into another's week.
 pub fn own_week(db: State, user: User) -> Week {
-  claim if db.weeks.row(user.id)?.owner != user.id { result.hours.size == 0 }
+  claim if db.sealed_week(user.id)?.owner != user.id { result.hours.size == 0 }
   claim identical(result, facts.week_of(db, user.id))
 
-  stored = db.weeks.get(user.id) else return Week {}
+  stored = db.sealed_week(user.id) else return Week {}
   stored.read(private_rows.read_as(user.id)) else Week {}
 }

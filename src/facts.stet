@@ -71,7 +71,7 @@ pub spec fn is_untested(db: State, spot: Spot) -> Bool {
 // ## Weeks
 
 pub spec fn week_of(db: State, user_id: Text) -> Week {
-  stored = db.weeks.row(user_id) else return Week {}
+  stored = db.sealed_week(user_id) else return Week {}
   stored.read(private_rows.read_as(user_id)) else Week {}
 }
 

@@ -13,13 +13,19 @@ import server/http
 import server/private_rows
 import server/saved_state
 import ./access
+import ./outlook
 import ./people
-import ./privacy  // so that its claim is proved
+import ./privacy  // so that its claims are proved
 import ./routes
 import ./state { database }
+import ./week
 
-// Only access.own_week can look inside a saved week.
+// Only access.own_week can find a saved week, or look inside one.
+claim never uses state.State.sealed_week except [access.own_week]
 claim never uses private_rows.read_as except [access.own_week]
+
+// No other query, mutation or job reads any hours. Before you add one here, add it to privacy.stet.
+claim never uses access.own_week except [week.mine, week.save, outlook.mine]
 
 fn main() {
   system.private_file_modes()  // so that this machine's other users can't read what it saves

@@ -1,6 +1,6 @@
 // Proves that nobody's hours make any difference to what someone else is shown. Nothing calls this.
 // access.tests checks the same of the whole server, with its mutations and its accounts.
-import calls { CallError }
+import calls { CallError, Edit }
 import error
 import server/backend { Staff, User }
 import server/private_rows { Private }
@@ -38,12 +38,58 @@ pub fn anothers_week_changes_no_screen(
 
   if viewer.id == owner_id { return proof_only(true) }
   before = screens(db, viewer, moderator, square)
-  db.weeks.put(owner_id, secret)
+  db.put_week(owner_id, secret)
   after = screens(db, viewer, moderator, square)
   proof_only(identical(before, after))
 }
 
-// Add a field here for each new query.
+// Nor does saving one leave a trace in some other table.
+pub fn anothers_save_changes_no_screen(
+  edit db: State,
+  viewer: User,
+  moderator: Staff,
+  square: Square,
+  owner: User,
+  change: Edit<List<week.PlaceHours>>,
+) -> ProofOnly<Bool> fails nothing {
+  claim result
+
+  if viewer.id == owner.id { return proof_only(true) }
+  before = screens(db, viewer, moderator, square)
+  _ = reply_to(() => week.save(owner, edit db, change))
+  after = screens(db, viewer, moderator, square)
+  proof_only(identical(before, after))
+}
+
+// `week.save` is the only mutation that reads a week.
+pub fn anothers_week_changes_no_save(
+  edit db: State,
+  viewer: User,
+  change: Edit<List<week.PlaceHours>>,
+  owner_id: Str,
+  secret: Private<Week>,
+) -> ProofOnly<Bool> fails nothing {
+  claim result
+
+  if viewer.id == owner_id { return proof_only(true) }
+  before = reply_to_save(db, viewer, change)
+  db.put_week(owner_id, secret)
+  after = reply_to_save(db, viewer, change)
+  proof_only(identical(before, after))
+}
+
+fn reply_to_save(
+  db: State,
+  viewer: User,
+  change: Edit<List<week.PlaceHours>>,
+) -> Reply<List<week.PlaceHours>> {
+  var scratch = copy db
+
+  // allow(lost-edit): it's a dry run, for the sake of its reply.
+  reply_to(() => week.save(viewer, edit scratch, change))
+}
+
+// This has to include each query that src/main.stet allows to read a week.
 data Screens {
   grid: Reply<grid.Grid>,
   square: Reply<reports.SquareReports>,

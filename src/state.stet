@@ -76,11 +76,16 @@ pub type State {
   // The key ends with the tester's id, so there's no room for anyone to be counted twice.
   pub reports: store.Table<(SquareKey, Text), Report> = store.Table(),
 
-  // By user id. Only `access.own_week` can look inside one.
-  pub weeks: store.Table<Text, Private<Week>> = store.Table(),
+  // By user id. This isn't `pub`, since even a count of its rows says who has entered hours.
+  weeks: store.Table<Text, Private<Week>> = store.Table(),
 }
 
 pub State is store.Tables
+
+// src/main.stet says who may call this.
+pub fn State.sealed_week(self, user_id: Str) -> Private<Week>? { @weeks.get(user_id) }
+
+pub fn State.put_week(edit self, user_id: Str, week: Private<Week>) { @weeks.put(user_id, week) }
 
 pub fn State.lists_spot(self, spot: Spot) -> Bool {
   place = @places.get(spot.place_id) else return false

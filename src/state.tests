@@ -29,6 +29,7 @@ fn small_town() -> State {
 
   town.carriers.insert("bygone", Carrier { name: "Bygone", is_retired: true })
   town.reports.insert(key_for("ann"), report_on(-5))
+  town.put_week("ann", Private("ann", Week {}))
   town
 }
 
@@ -88,4 +89,22 @@ test "a report is for a listed square, and not for a future day" {
     key = key_for("bo", "library", carrier_id)
     expect not is_allowed("bo", town => town.reports.put(key, report_on(0)))
   }
+}
+
+fn an_hour_for(owner_id: Str) -> Private<Week> {
+  var hours = Map<Spot, SpotHours>()
+  hours[Spot { place_id: "library", setting: :indoors }] = 1
+  Private(owner_id, Week { hours })
+}
+
+test "only its owner adds, changes or removes a week, and can't hand it to someone else" {
+  role = each(Role.all)
+  for id in ["ann", "bo"] {
+    expect is_allowed(id, role, town => town.put_week(id, an_hour_for(id)))
+    expect not is_allowed(id, role, town => town.put_week(id, an_hour_for("mo")))
+    expect not is_allowed("mo", role, town => town.put_week(id, an_hour_for(id)))
+    expect not is_allowed("mo", role, town => town.put_week(id, an_hour_for("mo")))
+  }
+
+  expect not is_allowed("mo", role, town => town.weeks.remove("ann"))
 }

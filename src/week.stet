@@ -52,7 +52,7 @@ export mutation save(
   }
 
   week = Week { hours }
-  db.weeks.put(user.id, Private(user.id, week))
+  db.put_week(user.id, Private(user.id, week))
   rows_for(week, places)
 }
 
