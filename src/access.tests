@@ -1,13 +1,12 @@
-import calls { Seen }
 import server/access_test { Customer }
-import server/scenarios { anonymous }
+import server/scenarios { TestClient, anonymous }
 import server/two_worlds
-import ../share/coverage { square_at }
+import ../share/coverage { Outcome, Setting, square_at }
 import ./account { joined, signed_in }
 import ./main { play }
 import ./people { invited }
-import ./places { add_place, set_place_retired }
-import ./small_town { entering, report, reporting, small_town, tested_town }
+import ./places { add_place, set_outdoors_only, set_place_retired }
+import ./small_town { Town, entering, report, reporting, small_town, tested_town, withdraw_result }
 import ./week { PlaceHours }
 import ./carriers
 import ./reports
@@ -39,13 +38,17 @@ test "nobody else can tell that a resident has entered hours, not even an admin"
     secret = entering(ann, [PlaceHours { place_id: town.school, indoors: 30, outdoors: 9 }])
     _ = worlds.secretly(
       owner: ann,
-      outsiders: [ed, copy town.admin, anonymous()],
+      outsiders: [copy ed, copy town.admin, anonymous()],
       () => ann.post_call(secret),
     )
+
+    for outsider in [copy ed, copy town.admin] { pry_at_the_school(outsider, town) }
 
     // It would give her away if a place couldn't be retired while someone has hours there.
     set_place_retired(town.admin, town.school, true)
     set_place_retired(town.admin, town.school, false)
+    set_outdoors_only(town.admin, town.school, true)
+    set_outdoors_only(town.admin, town.school, false)
   })
 }
 
@@ -62,7 +65,27 @@ test "only a moderator can tell who sent a result" with scenarios {
       () => bo.post_call(call),
     )
     expect ed.send(Server.reports.in_square(square)).others.size == 1
+    pry_at_the_school(ed, town)
   })
+}
+
+// Makes the calls whose arguments two_worlds can't find by itself, since they have to agree with
+// what's saved. It compares each reply, including the refusals.
+fn pry_at_the_school(outsider: TestClient, town: Town) {
+  for setting in Setting.all {
+    for carrier_id in [copy town.prairie, copy town.summit] {
+      square = square_at(town.school, setting, carrier_id)
+      report(outsider, square, :failed)
+      expect report(outsider, square, :worked, "2027-01-01") fails e and e.kind is :invalid
+      withdraw_result(outsider, square)
+    }
+  }
+
+  too_long = entering(outsider, [PlaceHours { place_id: town.school, indoors: 168, outdoors: 1 }])
+  expect outsider.send(too_long) fails e and e.kind is :invalid
+  guess = entering(outsider, [PlaceHours { place_id: town.school, indoors: 30, outdoors: 9 }])
+  _ = outsider.send(guess)
+  expect outsider.send(too_long) fails e and e.code == "changed_elsewhere"
 }
 
 test "only a moderator can tell what a resident's email address is" with scenarios {
@@ -95,17 +118,18 @@ fn set_up_users(name: Str) -> Customer {
   // Places and carriers are public, so theirs mustn't have the user's name in them.
   side = if name == access_test.names[0] { "North" } else { "South" }
   carrier_id = admin.send(Server.carriers.add("{side} Wireless"))
-  square = square_at(add_place(admin, "{side} Hall"), :indoors, carrier_id)
+  place_id = add_place(admin, "{side} Hall")
 
-  // The withdrawal lets the test send this same report again.
-  report(user, square, :worked)
-  user.send(
-    Server.reports.withdraw(square, Seen.of(user.send(Server.reports.in_square(square)).mine))
-  )
+  // Each withdrawal lets the test send that same report again.
+  for setting in Setting.all {
+    for outcome in Outcome.all {
+      report(user, square_at(place_id, setting, carrier_id), outcome)
+      withdraw_result(user, square_at(place_id, setting, carrier_id))
+    }
+  }
+
   for resident in [copy user, copy leaver] {
-    _ = resident.send(entering(resident, [
-      PlaceHours { place_id: square.spot.place_id, indoors: 7 },
-    ]))
+    _ = resident.send(entering(resident, [PlaceHours { place_id, indoors: 7 }]))
   }
 
   Customer {

@@ -16,6 +16,12 @@ pub fn set_place_retired(moderator: TestClient, id: Str, is_retired: Bool) {
   moderator.send(Server.places.set_retired(Seen.of(listed), is_retired))
 }
 
+pub fn set_outdoors_only(moderator: TestClient, id: Str, is_outdoors_only: Bool) {
+  listed = moderator.send(Server.places.list()).first_where(it => it.id == id) else never
+  change = Edit.of(listed.details, PlaceDetails { ..listed.details, is_outdoors_only })
+  _ = moderator.send(Server.places.update(id, change))
+}
+
 test "a moderator lists, edits, retires and restores a place" with test_tabs {
   play(() => {
     tab = invited("mo", :moderator).0.open_tab("/")

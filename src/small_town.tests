@@ -59,6 +59,11 @@ pub fn report(
   tester.send(reporting(tester, square, outcome, day, note))
 }
 
+pub fn withdraw_result(tester: TestClient, square: Square) {
+  seen = Seen.of(tester.send(Server.reports.in_square(square)).mine)
+  tester.send(Server.reports.withdraw(square, seen))
+}
+
 // `small_town`, after three neighbors have made test calls:
 //
 //                       Prairie   Summit
