@@ -137,6 +137,15 @@ pub State is saved_state.Stored {
     )
     proved require kept_town
 
+    // The next rule lets a moderator remove results, so it wouldn't stop this.
+    town_is_unchanged = places.all_changes(before.places, (_, _, _) => false)
+      and carriers.all_changes(before.carriers, (_, _, _) => false)
+    kept_results = tx.keeps_rule(
+      "no result is lost in a change to the town's lists",
+      town_is_unchanged or reports.all_old_rows(before.reports, _ => false),
+    )
+    proved require kept_results
+
     only_own_reports = reports.all_changes(before.reports, ((_, tester_id), _, report) => {
       tester_id == tx.user_id or (is_moderator and report is none)
     })

@@ -62,6 +62,18 @@ test "only a moderator changes the carriers, and never deletes one" {
   expect not is_allowed("mo", :admin, town => town.carriers.remove("summit"))
 }
 
+test "no result is lost in a change to the town's lists" {
+  expect not is_allowed("mo", :moderator, town => {
+    town.places.put("library", Place { ..place_named("Library"), is_retired: true })
+    town.reports.remove(key_for("ann"))
+  })
+
+  expect not is_allowed("mo", :moderator, town => {
+    town.carriers.put("summit", Carrier { name: "Summit", is_retired: true })
+    town.reports.remove(key_for("ann"))
+  })
+}
+
 test "nobody reports in another's name, or alters their report" {
   expect is_allowed("ann", town => town.reports.put(key_for("ann"), report_on(0)))
   expect is_allowed("bo", town => town.reports.put(key_for("bo"), report_on(0)))
