@@ -42,8 +42,9 @@ A *spot* is a place, either indoors or outdoors.
 - Two places can't share a name, whatever its capitals, and nor can two carriers.
 - A place can be outdoors only, such as a ball field, and then has no indoor spot.
 - Hours at a spot that's no longer listed are kept, but left out of the chart, which says so.
-- Carriers are ranked by their worst case, so that a lack of tests never helps one. One is only called
-  the best if its worst case beats every other's best case.
+- Carriers are ranked by their worst case, so that a lack of tests never helps one. Ties go by the
+  best case, and then by name. One is only called the best if its worst case beats every other's best
+  case, and is only called beaten if another's worst case beats its best.
 - Of two untested spots with equal hours, the one that lacks more carriers is named, and then the first
   by name.
 - A week that lists a place twice is refused.
