@@ -1,6 +1,6 @@
 // What the saved rows mean, in the words of NOTES.md. The claims on queries and mutations are
-// written in these terms. They read the tables directly and call none of the code that they judge,
-// on purpose, so that one slip can't change both.
+// written in these terms. They're worked out from the rows and not by the code that they judge, on
+// purpose, so that one slip can't change both.
 import server/private_rows
 import ../share/coverage { Outcome, Spot, Square, Status, Tally }
 import ./state { Report, SquareKey, State, Week }

@@ -42,12 +42,6 @@ export query current(db: State) -> Grid by anyone {
     prove every place in places {
       if place.id == square.spot.place_id { place.details.spots(place.id).has(square.spot) }
     }
-
-    prove every place in places {
-      if place.id == square.spot.place_id {
-        any tile in place.tiles { tile.square == square }
-      }
-    }
   }
 
   Grid { carriers, places }

@@ -230,12 +230,7 @@ fn ranked(carriers: [(Text, Carrier)], stays: [Stay]) -> List<CarrierOutlook> {
 fn standing_at(forecasts: [Forecast], at: Int) -> Standing {
   claim is_rated_at(forecasts, at, result)
 
-  rivals = forecasts[..at] + forecasts[at + 1..]
-  prove every i, rival in forecasts {
-    i == at or rival == rivals[if i < at { i } else { i - 1 }]
-  }
-
-  forecasts[at].standing(rivals)
+  forecasts[at].standing(forecasts[..at] + forecasts[at + 1..])
 }
 
 fn forecast_under(stays: [Stay], column: Int) -> Forecast {

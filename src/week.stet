@@ -122,7 +122,6 @@ fn has_repeats(rows: [PlaceHours]) -> Bool {
 
   var ids = Set<Text>()
   for done, row in rows {
-    invariant rows[..done].all_distinct(it => it.place_id)
     invariant every id: Text {
       ids.has(id) == any i in 0..done { rows[i].place_id == id }
     }

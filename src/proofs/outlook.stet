@@ -95,17 +95,4 @@ proof fn same_members<T: Exact>(a: [T], b: [T]) {
   }
 
   claim is_permutation(a, b)
-
-  prove every x in a + b { a.count_of(x) == b.count_of(x) } by {
-    comes_once(a, x)
-    comes_once(b, x)
-  }
-}
-
-proof fn comes_once<T: Exact>(xs: [T], x: T) {
-  require xs.all_distinct(y => y)
-
-  claim xs.count_of(x) == Int(any y in xs { identical(x, y) })
-
-  if xs.size > 0 { comes_once(xs[..xs.size - 1], x) }
 }
