@@ -43,6 +43,7 @@ test "nobody else can tell that a resident has entered hours, not even an admin"
     )
 
     for outsider in [copy ed, copy town.admin] { pry_at_the_school(outsider, town) }
+    _ = invited("flo")  // so that a visitor sets a password, with a code that works
 
     // It would give her away if a place couldn't be retired while someone has hours there.
     set_place_retired(town.admin, town.school, true)
@@ -66,6 +67,7 @@ test "only a moderator can tell who sent a result" with scenarios {
     )
     expect ed.send(Server.reports.in_square(square)).others.size == 1
     pry_at_the_school(ed, town)
+    _ = invited("flo")  // as above
   })
 }
 
