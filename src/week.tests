@@ -2,7 +2,7 @@ import test_tabs
 import server/scenarios { TestClient, anonymous, kill, start, wait }
 import ./account { joined }
 import ./main { play }
-import ./places { add_place, set_place_retired }
+import ./places { add_place, set_outdoors_only, set_place_retired }
 import ./small_town { entering, small_town }
 
 with scenarios
@@ -117,5 +117,21 @@ test "hours at a retired place are kept until their owner clears them" with test
     tab.type("School indoors", each("", "0"))
     tab.click("Save my week")
     expect rows_of(ann).map(row => row.place_id) == [town.field, town.library]
+  })
+}
+
+test "hours typed indoors can still be cleared once the place is outdoors only" with test_tabs {
+  play(() => {
+    (town, ann) = (small_town(), joined("ann"))
+    tab = ann.open_tab("/week")
+    tab.type("School indoors", "100")
+    set_outdoors_only(town.admin, town.school, true)
+    wait(5s)
+    expect tab.is_visible("Now outdoors only") and tab.value("School indoors") == "100"
+
+    tab.type("School indoors", "")
+    tab.type("School outdoors", "100")
+    tab.click("Save my week")
+    expect rows_of(ann)[2] == PlaceHours { place_id: town.school, outdoors: 100 }
   })
 }
