@@ -1,3 +1,4 @@
+import random
 import test_tabs
 import server/scenarios { TestClient, anonymous, kill, start, wait }
 import ./account { joined }
@@ -133,5 +134,31 @@ test "hours typed indoors can still be cleared once the place is outdoors only" 
     tab.type("School outdoors", "100")
     tab.click("Save my week")
     expect rows_of(ann)[2] == PlaceHours { place_id: town.school, outdoors: 100 }
+  })
+}
+
+test "the form's total is that of the fields that show, however the town changes" with test_tabs {
+  set_time_limit(2m)
+  seed = each(1..=3)
+  play(() => {
+    (town, ann) = (small_town(), joined("ann"))
+    (tab, place_ids) = (ann.open_tab("/week"), [copy town.field, copy town.school])
+    labels: [Str] = ["Field indoors", "Field outdoors", "School indoors", "School outdoors"]
+    var rng = random.new(seed)
+    for _ in 0..40 {
+      (place_id, label, hours) = (place_ids[rng.below(2)], labels[rng.below(4)], rng.below(4))
+      match rng.below(6) {
+        0 | 1 => set_outdoors_only(town.admin, place_id, rng.below(2) == 0)
+        2 => set_place_retired(town.admin, place_id, rng.below(2) == 0)
+        3 => _ = ann.send(entering(ann, [PlaceHours { place_id, indoors: F64(hours) }]))
+        else => if tab.is_visible(label) {
+          tab.type(label, if hours == 0 { "" } else { "{hours}" })
+        }
+      }
+
+      wait(2s)
+      shown = labels.filter(it => tab.is_visible(it)).sum(it => tab.value(it).to_int() else 0)
+      expect tab.is_visible("{shown} of 168 hours")
+    }
   })
 }
