@@ -49,16 +49,19 @@ view WeekForm(saved: List<PlaceHours>, all_places: List<Place>) {
       for i, row in @draft {
         listed = all_places.first_where(it => it.id == row.place_id.value()) else continue
         as_saved = saved.first_where(it => it.place_id == listed.id)
-        <li>
+
+        // What's in the draft is saved whether or not it's drawn, so it has to keep its field.
+        has_indoor_hours = as_saved?.indoors is not none or not row.indoors.text().is_empty()
+        <li tabindex="-1">
           <div>
             <PlaceLabel details={listed.details}/>
             if listed.is_retired {
               <span class="badge warning">"No longer listed"</span>
-            } else if listed.details.is_outdoors_only and as_saved?.indoors is not none {
+            } else if listed.details.is_outdoors_only and has_indoor_hours {
               <span class="badge warning">"Now outdoors only"</span>
             }
           </div>
-          if listed.details.has(:indoors) or as_saved?.indoors is not none {
+          if listed.details.has(:indoors) or has_indoor_hours {
             <HoursField
               hours={edit @draft[i].indoors}
               place_name={listed.details.name}
