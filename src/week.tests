@@ -162,3 +162,23 @@ test "the form's total is that of the fields that show, however the town changes
     }
   })
 }
+
+test "a resident is asked before they leave hours that aren't saved, and only then" with test_tabs {
+  play(() => {
+    (_, tab) = (small_town(), joined("ann").open_tab("/week"))
+    tab.reload()
+    tab.type("School indoors", "30")
+    tab.click("Save my week")
+    tab.click("Edit my hours")
+    expect tab.browser_messages().is_empty()
+
+    tab.type("School indoors", "35")
+    tab.reload()
+    expect tab.browser_messages().any(message => message.contains("Leave site?"))
+
+    // A test's tab answers no.
+    tab.type("School indoors", "40")
+    tab.click("Compare")
+    expect tab.address() == "/week" and tab.value("School indoors") == "40"
+  })
+}
