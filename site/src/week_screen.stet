@@ -1,5 +1,6 @@
 // Where a resident enters the hours that they spend at each place.
 import editing { Draft }
+import form_state
 import icons { Icon }
 import router
 import widgets/toasts
@@ -33,8 +34,15 @@ view WeekForm(saved: List<PlaceHours>, all_places: List<Place>) {
   var draft = Draft.of(saved)
   live total = Hours.units(@draft.sum(row => units_in(row.indoors) + units_in(row.outdoors)))
 
-  // What's typed is kept off the device, which may be the library's.
+  // What's typed is kept off the device, which may be the library's, so leaving can lose it.
+  task ask_before_leaving {
+    run while form_state.is_dirty("week")
+
+    await router.ask_before_leaving("Leave without saving your hours?")
+  }
+
   <form
+    id="week"
     edits={edit @draft}
     key={1}
     data-never-store=""
