@@ -81,3 +81,19 @@ test "a tester is told if the place is retired while their form is open" with te
     expect becomes_true(5s, () => tab.is_visible("That spot is no longer listed."))
   })
 }
+
+test "a form that was opened yesterday takes today's call" with test_tabs {
+  play(() => {
+    (_, tab) = (small_town(), joined("ann").open_tab("/"))
+    tab.click("Field outdoors on Summit: untested")
+    tab.hide()
+    wait(24h)
+    tab.show()
+    tab.click("It failed")
+    tab.type("Day of the call", "2027-03-02")
+    tab.click("Send result")
+    expect tab.is_visible("Thank you. Your result is on the grid.")
+    tab.click("Field outdoors on Summit: failing")
+    expect tab.texts(css(".call")) == ["Failed on Mar 2, 2027"]
+  })
+}
