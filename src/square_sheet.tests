@@ -1,5 +1,5 @@
 // Reporting a test call through the page.
-import test_tabs { css, open_tab }
+import test_tabs { css, open_blank_tab, open_tab }
 import server/scenarios { becomes_true, wait }
 import ./account { join_by_form, joined }
 import ./main { play }
@@ -95,5 +95,35 @@ test "a form that was opened yesterday takes today's call" with test_tabs {
     expect tab.is_visible("Thank you. Your result is on the grid.")
     tab.click("Field outdoors on Summit: failing")
     expect tab.texts(css(".call")) == ["Failed on Mar 2, 2027"]
+  })
+}
+
+// A report that has been begun, and perhaps couldn't be sent, is about a call that's already made.
+test "the form's day follows the tester's calendar, until they begin a report" with test_tabs {
+  (zone, until_midnight, first_day, next_day) = each(
+    ("Pacific/Honolulu", 1h, "2027-02-28", "2027-03-01"),
+    ("Pacific/Auckland", 2h, "2027-03-01", "2027-03-02"),
+  )
+  (is_begun, is_hidden) = (each(false, true), each(false, true))
+  play(() => {
+    wait(until_midnight - 5m)
+    (_, tab) = (small_town(), open_blank_tab())
+    tab.set_time_zone(zone)
+    tab.visit("/")
+    tab.click("Field outdoors on Summit: untested")
+    join_by_form(tab, "ann")
+    expect tab.value("Day of the call") == first_day
+    expect tab.attribute("Day of the call", "max") == first_day
+
+    if is_begun { tab.click("It failed") }
+    if is_hidden { tab.hide() }
+    wait(7m)
+    if is_hidden { tab.show() }
+    expect tab.attribute("Day of the call", "max") == next_day
+    expect tab.value("Day of the call") == if is_begun { first_day } else { next_day }
+
+    tab.click("It failed")
+    tab.click("Send result")
+    expect tab.is_visible("Field outdoors on Summit: failing")
   })
 }
