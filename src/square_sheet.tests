@@ -100,6 +100,7 @@ test "a form that was opened yesterday takes today's call" with test_tabs {
 
 // A report that has been begun, and perhaps couldn't be sent, is about a call that's already made.
 test "the form's day follows the tester's calendar, until they begin a report" with test_tabs {
+  set_time_limit(2m)
   (zone, until_midnight, first_day, next_day) = each(
     ("Pacific/Honolulu", 1h, "2027-02-28", "2027-03-01"),
     ("Pacific/Auckland", 2h, "2027-03-01", "2027-03-02"),

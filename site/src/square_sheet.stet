@@ -1,7 +1,9 @@
 // The results in one square, and the form that reports a test call there.
 import calls
+import form_state
 import icons { Icon }
 import locale
+import tab
 import widgets/dialog
 import widgets/toasts
 import ../../share/coverage { Square, Status }
@@ -28,6 +30,7 @@ pub view SquareSheet(square: Square, found: SquareReports, on.close) {
       <p class="row summary"><StatusBadge status={@status}/>{meaning_of(@status)}</p>
 
       <form
+        id="test-call"
         class="card"
         key={square}
         on.submit={
@@ -66,6 +69,20 @@ pub view SquareSheet(square: Square, found: SquareReports, on.close) {
 
 view CallFields() {
   var today = locale.local_date(Clock.now())
+  var suggested_day = @today
+
+  // The form may be opened at home, long before it's used in a dead spot.
+  task follow_calendar {
+    run while tab.visible
+
+    loop {
+      @today = locale.local_date(Clock.now())
+
+      // Once a report is begun its call has been made, however long it takes to send.
+      if not form_state.is_dirty("test-call") { @suggested_day = @today }
+      await sleep(1m)
+    }
+  }
 
   <fieldset name="outcome" aria-label="How did it go?">
     <div class="choices">
@@ -80,7 +97,14 @@ view CallFields() {
       "It failed if it didn't connect, it dropped, or you couldn't hear each other."
     </small>
   </fieldset>
-  <Field label="Day of the call" name="day" type="date" value={@today} max={@today} required/>
+  <Field
+    label="Day of the call"
+    name="day"
+    type="date"
+    value={@suggested_day}
+    max={@today}
+    required
+  />
   <Field
     label="Note (optional)"
     name="note"
