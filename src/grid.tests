@@ -73,3 +73,15 @@ test "an open grid takes in a new carrier, and more places than fit on a page" w
     expect tab.is_visible("School indoors on Summit: working")
   })
 }
+
+test "a grid of ten rows to a page keeps its page buttons when a place is retired" with test_tabs {
+  play(() => {
+    town = tested_town()
+    for number in 10..33 { _ = add_place(town.admin, "Farm {number}") }
+    tab = open_tab("/")
+    tab.type("Rows per page", "10")
+    set_place_retired(town.admin, town.field, true)
+    wait(5s)
+    expect tab.count(css(".place-name")) == 10 and tab.is_visible("Next page")
+  })
+}
