@@ -7,6 +7,7 @@ import ../../share/place { PlaceDetails, PlaceKind }
 import ../../src/grid { Grid, GridCarrier, Tile }
 import ./place_label { PlaceLabel }
 import ./status { StatusIcon }
+import ./table_pages { TablePages }
 
 data PlaceRow { id: Text, details: PlaceDetails, tiles: List<Tile> }
 
@@ -37,7 +38,7 @@ pub view GridTable(town: Grid) {
       }
     }
   </data_table.Table>
-  if @rows.size > data_table.Query {}.page_size { <data_table.Footer table={@table}/> }
+  <TablePages table={@table}/>
 }
 
 fn columns_for(carriers: [GridCarrier]) -> List<data_table.Column> {

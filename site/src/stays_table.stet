@@ -5,6 +5,7 @@ import ../../share/forecast { Stay }
 import ../../share/hours { hours_text }
 import ../../src/outlook { CarrierOutlook }
 import ./status { StatusIcon }
+import ./table_pages { TablePages }
 
 pub view StaysTable(stays: List<Stay>, carriers: List<CarrierOutlook>, on.pick: Square) {
   live columns = columns_for(carriers)
@@ -38,7 +39,7 @@ pub view StaysTable(stays: List<Stay>, carriers: List<CarrierOutlook>, on.pick: 
       }
     }
   </data_table.Table>
-  if stays.size > data_table.Query {}.page_size { <data_table.Footer table={@table}/> }
+  <TablePages table={@table}/>
 }
 
 fn columns_for(carriers: [CarrierOutlook]) -> List<data_table.Column> {
