@@ -1,10 +1,11 @@
 import test_tabs { css }
-import server/scenarios { becomes_true }
+import server/scenarios { TestClient, anonymous, becomes_true, checkpoint }
 import ../share/coverage { square_at }
-import ./account { joined }
+import ./account { joined, mailed_code, signed_in }
 import ./main { play }
 import ./people { invited }
 import ./small_town { report, small_town, tested_town }
+import ./reset
 
 with scenarios
 
@@ -52,5 +53,29 @@ test "a resident can't see who reported, or remove a neighbor's result" {
     seen = town.admin.send(Server.moderation.reports()).map(it => it.report)
     expect ann.send(Server.moderation.reports()) fails e and e.kind is :forbidden
     expect ann.send(Server.moderation.remove(seen)) fails e and e.kind is :forbidden
+  })
+}
+
+// Anyone who joins chooses their own name. This invites them, so that it works in a closed town
+// too.
+fn prankster_named(name: Str) -> TestClient {
+  since = checkpoint()
+  signed_in("admin").send(Server.people.invite(name, "mal@example.com", :resident))
+  anonymous().send(Server.reset.set_password(mailed_code("mal", since), "a-password"))
+  signed_in("mal")
+}
+
+test "removing a prankster's results spares a neighbor who has the same name" with test_tabs {
+  play(() => {
+    town = tested_town()
+    report(prankster_named("di"), square_at(town.school, :indoors, town.summit), :failed)
+    tab = town.admin.open_tab("/reports")
+    tab.click("Filter by Tester")
+    tab.click(css("label", text: tab.texts(css("label:has([type=checkbox])")).last() else never))
+    tab.press("escape")
+    tab.click(css("thead input[type=checkbox]"))
+    tab.click("Remove selected")
+    tab.click("Remove")
+    expect town.admin.send(Server.moderation.reports()).size == 10
   })
 }
