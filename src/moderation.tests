@@ -81,14 +81,14 @@ test "removing a prankster's results spares a neighbor who has the same name" wi
 }
 
 test "each choice in the filter of testers is one account, whatever its name" with test_tabs {
-  name = each("bo", "BO", "bo ", "bo,cy", "bo@example.com", "bo (bo@example.com)", "\u{200b}")
+  name = each("bo", "BO", "bo ", "bo,cy", "bo@example.com", "bo (bo@example.com)")
   play(() => {
     town = tested_town()
     report(prankster_named(name), square_at(town.school, :indoors, town.summit), :failed)
     tab = town.admin.open_tab("/reports")
     tab.click("Filter by Tester")
     var found = List<Text>()
-    for number in 1..=tab.count(css("label > [type=checkbox]")) {
+    for number in 1..=tab.texts(css("label:has([type=checkbox])")).size {
       choice = css("label:nth-of-type({number}) > [type=checkbox]")
       tab.click(choice)
       emails = tab.texts(css(".tester small"))

@@ -14,7 +14,8 @@ data ReportRow {
   carrier: Text,
   outcome: Text,
   day: time.Date,
-  tester: Text,
+  tester: Text,  // The filter goes by this. Two people can share a name, so it has the address too.
+  name: Text,
   email: Text,
   report: SignedReport,
 }
@@ -31,7 +32,7 @@ view ReportsScreen() at "/reports" in Layout {
     data_table.column("carrier", "Carrier", filter: true),
     data_table.column("outcome", "Result", filter: true),
     data_table.column("day", "Day"),
-    data_table.column("tester", "Tester", filter: true, also_shows: ["email"]),
+    data_table.column("tester", "Tester", filter: true),
     data_table.column("report.call.note", "Note", sortable: false, cell_class: "wrap"),
   ]
   live table = data_table.table(@rows, row => id_of(row.report), @columns, selectable: true)
@@ -75,9 +76,9 @@ view ReportsScreen() at "/reports" in Layout {
         "outcome" => <span class="badge {if row.report.call.outcome is :worked { "success" } else { "danger" }}">
           {row.outcome}
         </span>
-        // Two people can have the same name, so the address says whom to disable.
+        // The address says whom to disable.
         "tester" => <div class="tester">
-          {row.tester} <br/> <small class="muted">{row.email}</small>
+          {row.name} <br/> <small class="muted">{row.email}</small>
         </div>
         else => "{@table.cell_text(row, field)}"
       }
@@ -92,7 +93,8 @@ fn row_for(listed: ListedReport, email: Str) -> ReportRow {
     carrier,
     outcome: report.call.outcome.label,
     day: report.call.day,
-    tester,
+    tester: "{tester} ({email})",
+    name: tester,
     email,
     report,
   }
