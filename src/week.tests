@@ -182,3 +182,15 @@ test "a resident is asked before they leave hours that aren't saved, and only th
     expect tab.address() == "/week" and tab.value("School indoors") == "40"
   })
 }
+
+// ## Limits
+
+test "one resident can't save their week without end" {
+  set_time_limit(2m)
+  play(() => {
+    (_, mal) = (small_town(), joined("mal"))
+    saving = entering(mal, [])
+    for _ in 0..2_500 { _ = mal.post_call(saving) }
+    expect mal.post_call(saving).status() == 429
+  })
+}
