@@ -1,12 +1,13 @@
 // These call the server directly, as anyone could.
 import tasks
 import server/scenarios { TestClient, anonymous, kill, start, wait }
-import ../share/coverage { square_at }
-import ./account { joined }
+import ../share/coverage { Setting, square_at }
+import ./account { joined, signed_in }
 import ./carriers { set_carrier_retired }
 import ./main { play }
-import ./places { set_place_retired }
+import ./places { add_place, set_place_retired }
 import ./small_town { report, reporting, small_town }
+import ./moderation
 
 with scenarios
 
@@ -131,5 +132,25 @@ test "a report is refused from a visitor, or for a square that isn't listed" {
     expect ann.send(call) fails e and e.message == "That carrier is no longer listed."
     set_place_retired(town.admin, town.library, true)
     expect ann.send(call) fails e and e.message == "That spot is no longer listed."
+  })
+}
+
+test "in one day, one person can list 100 places and 6 carriers, and report every square" {
+  set_time_limit(5m)
+  play(() => {
+    admin = signed_in("admin")
+    carrier_ids = List.filled_by(6, i => admin.send(Server.carriers.add("Carrier {i}")))
+    call = TestCall { outcome: :worked, day: time.date(Clock.now()) }
+    for number in 0..100 {
+      place_id = add_place(admin, "Farm {number}")
+      for setting in Setting.all {
+        for carrier_id in carrier_ids {
+          square = square_at(place_id, setting, carrier_id)
+          admin.send(Server.reports.send(square, Seen.of(none), call))
+        }
+      }
+    }
+
+    expect admin.send(Server.moderation.reports()).size == 1_200
   })
 }

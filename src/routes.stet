@@ -14,7 +14,7 @@ import ./reset
 import ./state { database }
 import ./week
 
-// To keep one user from filling the server, add `calls_per_tenant` (`stet doc OVERLOAD`).
+// `state.store_options` limits each account's changes. Nothing limits reads.
 pub fn config() -> http.Config {
   http.Config {
     logged_params: ["id"],  // The log shows each mutation's id, so it mustn't be a secret.

@@ -107,6 +107,9 @@ pub const store_options: saved_state.Options = saved_state.Options {
     // the rest, so say that in your README.
     top_role: Role.admin.rank(),
   },
+  // Each change's reply is kept for a day, so this is how many changes an account may make in one.
+  // It's enough to report every square of 100 places and 6 carriers.
+  max_idempotency_keys_per_caller: 2_000,
 }
 
 pub State is saved_state.Stored {

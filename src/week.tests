@@ -1,7 +1,7 @@
 import random
 import test_tabs
-import server/scenarios { TestClient, anonymous, kill, start, wait }
-import ./account { joined }
+import server/scenarios { TestClient, anonymous, becomes_true, kill, start, wait }
+import ./account { joined, signed_in }
 import ./main { play }
 import ./places { add_place, set_outdoors_only, set_place_retired }
 import ./small_town { entering, small_town }
@@ -185,12 +185,19 @@ test "a resident is asked before they leave hours that aren't saved, and only th
 
 // ## Limits
 
-test "one resident can't save their week without end" {
-  set_time_limit(2m)
+test "one resident can't save their week without end, and nobody else is held up" {
+  set_time_limit(5m)
   play(() => {
-    (_, mal) = (small_town(), joined("mal"))
+    (_, mal, ann) = (small_town(), joined("mal"), joined("ann"))
     saving = entering(mal, [])
-    for _ in 0..2_500 { _ = mal.post_call(saving) }
+    for _ in 0..2_000 { _ = mal.post_call(saving) }
     expect mal.post_call(saving).status() == 429
+    expect ann.post_call(saving).status() == 200
+    expect rows_of(signed_in("mal")).size == 3
+
+    kill()
+    wait(25h)
+    start([])
+    expect becomes_true(2m, () => mal.post_call(saving).status() == 200)
   })
 }
