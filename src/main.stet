@@ -27,6 +27,14 @@ claim never uses private_rows.read_as except [access.own_week]
 // No other query, mutation or job reads any hours. Before you add one here, add it to privacy.stet.
 claim never uses access.own_week except [week.mine, week.save, outlook.mine]
 
+// Any code may call what's listed above, so these keep other files from getting hours that way.
+claim never uses week.mine except [week.add_routes]
+claim never uses week.save except [week.add_routes]
+claim never uses outlook.mine except [outlook.add_routes]
+
+// `State.rules` would let any mutation overwrite its own caller's week.
+claim never uses state.State.put_week except [week.save]
+
 fn main() {
   system.private_file_modes()  // so that this machine's other users can't read what it saves
   host = settings.host("HOST") else "127.0.0.1"
