@@ -43,3 +43,9 @@ test "saving a form as it was shown changes no hours" {
     expect from_typed(as_typed(Hours.units(units))).units == units
   }
 }
+
+test "each thousandth of an hour is rounded to the nearest hundredth, and a half goes up" {
+  for thousandths in 0..=168_000 {
+    expect from_typed(F64(thousandths) / 1000.0).units == (thousandths + 5) / 10
+  }
+}
