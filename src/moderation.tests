@@ -1,10 +1,12 @@
 import test_tabs { css }
-import server/scenarios { TestClient, anonymous, becomes_true, checkpoint }
+import server/scenarios { TestClient, anonymous, becomes_true, checkpoint, wait }
 import ../share/coverage { square_at }
 import ./account { joined, mailed_code, signed_in }
 import ./main { play }
 import ./people { invited }
-import ./small_town { report, small_town, tested_town }
+import ./reports
+import ./small_town { entering, report, reporting, small_town, tested_town }
+import ./week { PlaceHours }
 import ./reset
 
 with scenarios
@@ -98,5 +100,44 @@ test "each choice in the filter of testers is one account, whatever its name" wi
     }
 
     expect found.sorted() == ["bo", "cy", "di", "mal"].map(it => "{it}@example.com")
+  })
+}
+
+test "a disabled resident can't read or change anything of theirs, and it's all kept" {
+  play(() => {
+    (town, (ann, ann_id)) = (small_town(), invited("ann"))
+    square = square_at(town.school, :indoors, town.summit)
+    report(ann, square, :failed)
+    hours = ann.send(entering(ann, [PlaceHours { place_id: town.school, indoors: 30 }]))
+    (replacing, clearing) = (reporting(ann, square, :worked), entering(ann, []))
+
+    town.admin.send(Server.people.set_disabled(ann_id, true))
+    expect ann.send(replacing) fails e and e.kind is :signed_out
+    expect ann.send(clearing) fails e and e.kind is :signed_out
+    expect ann.send(Server.week.mine()) fails e and e.kind is :signed_out
+    expect ann.send(Server.reports.in_square(square)) fails e and e.kind is :signed_out
+    expect town.admin.send(Server.reports.in_square(square)).tally.failed == 1
+
+    town.admin.send(Server.people.set_disabled(ann_id, false))
+    expect signed_in("ann").send(Server.week.mine()) == hours
+  })
+}
+
+test "an open list of reports goes when its moderator is demoted or disabled" with test_tabs {
+  play(() => {
+    (town, (mo, mo_id)) = (tested_town(), invited("mo", :moderator))
+    tab = mo.open_tab("/reports")
+    expect tab.screen().contains("bo@example.com")
+    town.admin.send(
+      if each(true, false) {
+        Server.people.set_role(mo_id, :resident)
+      } else {
+        Server.people.set_disabled(mo_id, true)
+      }
+    )
+    report(joined("ed"), square_at(town.school, :indoors, town.summit), :failed, note: "In the gym")
+    wait(5s)
+    expect not tab.screen().contains("bo@example.com")
+    expect not tab.received_text().contains("In the gym")
   })
 }
