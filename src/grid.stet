@@ -2,7 +2,7 @@
 import ../share/coverage { Spot, Square, Tally }
 import ../share/place { PlaceDetails }
 import ./access
-import ./facts { is_listed_square, is_tally_of }
+import ./facts { is_listed_carrier, is_listed_square, is_tally_of }
 import ./state { State }
 
 pub data Grid { carriers: List<GridCarrier>, places: List<GridPlace> }
@@ -24,6 +24,11 @@ export query current(db: State) -> Grid by anyone {
 
   claim succeeds and every square: Square {
     if is_listed_square(db, square) { has_tile(result.places, square) }
+  }
+
+  // The page only draws a square if its carrier has a column.
+  claim succeeds and every id: Text {
+    is_listed_carrier(db, id) == (any carrier in result.carriers { carrier.id == id })
   }
 
   carriers =

@@ -33,6 +33,13 @@ export query mine(user: User, db: State) -> Outlook {
     }
   }
 
+  // The page offers a test with each carrier that's untested at a stay, so none may be missing.
+  claim succeeds and every stay in result.stays {
+    every id: Text {
+      is_listed_carrier(db, id) == (any entry in stay.statuses { entry.carrier_id == id })
+    }
+  }
+
   // Under each listed carrier, each of my hours at a listed spot is counted once, by its status.
   claim succeeds
     and every carrier in result.carriers { is_forecast_of(db, saved, carrier.id, carrier.forecast) }
