@@ -71,4 +71,5 @@ A *spot* is a place, either indoors or outdoors.
 - Hours that aren't saved yet aren't kept on the device, so the page asks before they're left.
 - Hours are rounded to a hundredth. Time that isn't spent at a listed place isn't counted.
 - An account can make 2,000 changes in a day. After that it can still read, and sign in and out.
+  A script's calls with no Idempotency-Key aren't counted, since their replies aren't kept.
 - A disabled resident's results go on counting until a moderator removes them.
