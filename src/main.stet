@@ -10,9 +10,12 @@ import server/compression
 import server/config
 import server/earlier_pages
 import server/http
+import server/members
+import server/password_reset
 import server/private_rows
 import server/saved_state
 import ./access
+import ./account
 import ./outlook
 import ./people
 import ./privacy  // so that its claims are proved
@@ -34,6 +37,19 @@ claim never uses outlook.mine except [outlook.add_routes]
 
 // `State.rules` would let any mutation overwrite its own caller's week.
 claim never uses state.State.put_week except [week.save]
+
+// An account comes from an invitation, or from the settings. account.join is proved to refuse.
+claim never uses password_reset.invite except [people.Invitation.save]
+claim never uses members.add_admin_from_env_with except [people.add_first_admin]
+claim never uses members.add_account
+claim never uses backend.sign_up_with_code except [account.join]
+claim never uses backend.sign_up
+claim never uses members.sign_up
+claim never uses members.sign_up_and_log_in
+claim never uses members.sign_up_with_identity
+claim never uses members.sign_up_as_guest
+claim never uses members.add_admin_from_env
+claim never uses password_reset.invite_by_hand
 
 fn main() {
   system.private_file_modes()  // so that this machine's other users can't read what it saves

@@ -35,7 +35,7 @@ pub view Layout(children: view()) {
         if @profile is some(profile) {
           <AccountMenu profile={profile}/>
         } else {
-          <a class="button" href="/compare" aria-label="Sign in or join">"Sign in"</a>
+          <a class="button" href="/compare" aria-label="Sign in to your account">"Sign in"</a>
         }
       </div>
     </header>
