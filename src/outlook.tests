@@ -1,12 +1,16 @@
 // Every figure here is worked out by hand, from the grid in small_town.tests.
 import calls { Edit }
 import test_tabs { css }
+import time
 import server/scenarios { TestClient, becomes_true }
 import ../share/coverage { square_at }
 import ../share/place { PlaceDetails }
+import ../share/test_call { TestCall }
 import ./account { joined }
 import ./carriers { set_carrier_retired }
 import ./main { play }
+import ./moderation
+import ./people { invited }
 import ./places { set_place_retired }
 import ./small_town { Town, entering, report, small_town, tested_town }
 import ./week { PlaceHours }
@@ -139,6 +143,44 @@ test "the biggest untested spot is named, until there are none left" with test_t
 
     expect tab.is_visible("All your spots have been tested")
     expect tab.texts(css(".range")) == ["15 to 25 hours", "32 hours"]
+  })
+}
+
+test "a resident is told what a test gives away, for as long as a spot is named" with test_tabs {
+  warning = "Moderators see where you test, so they may guess that you spend time there. They never see your hours."
+  play(() => {
+    (town, ann) = (small_town(), joined("ann"))
+    _ = ann.send(entering(ann, [PlaceHours { place_id: town.school, indoors: 5 }]))
+    tab = ann.open_tab("/compare")
+    for carrier in ["Prairie", "Summit"] {
+      expect tab.texts(css(".next-test h2")) == ["School, indoors"]
+      expect tab.has_text(css(".next-test"), warning)
+      tab.click("Test {carrier}")
+      tab.click("It worked")
+      tab.click("Send result")
+    }
+
+    expect tab.texts(css(".next-test h2")) == ["All your spots have been tested"]
+    expect not tab.has_text(css("body"), warning)
+  })
+}
+
+test "a result from the spot to test looks the same to moderators as one from the grid"
+    with test_tabs {
+  (address, opener) =
+    each(("/", "School indoors on Prairie: untested"), ("/compare", "Test Prairie"))
+  play(() => {
+    (town, (ann, ann_id)) = (small_town(), invited("ann"))
+    _ = ann.send(entering(ann, [PlaceHours { place_id: town.school, indoors: 5 }]))
+    tab = ann.open_tab(address)
+    tab.click(opener)
+    tab.click("It failed")
+    tab.click("Send result")
+    [listed] = town.admin.send(Server.moderation.reports()) else panic("not just one result")
+    expect listed.report.square == square_at(town.school, :indoors, town.prairie)
+    expect listed.report.tester_id == ann_id and listed.tester == "ann"
+    day = time.Date.parse("2027-03-01") else never
+    expect listed.report.call == TestCall { outcome: :failed, day }
   })
 }
 

@@ -20,6 +20,9 @@ pub view NextTest(to_test: Stay?, on.pick: Square) {
           </button>
         }
       </div>
+      <small class="muted">
+        "Moderators see where you test, so they may guess that you spend time there. They never see your hours."
+      </small>
     } else {
       <h2>"All your spots have been tested"</h2>
       <p class="muted">"Every carrier has a result wherever you spend the week."</p>
