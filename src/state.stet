@@ -9,6 +9,7 @@ import ../share/coverage { Spot, Square }
 import ../share/hours { Hours, SpotHours, whole_week }
 import ../share/place { PlaceDetails }
 import ../share/test_call { TestCall, has_begun }
+import ./naming
 import ./roles { Role }
 
 // A form shows the message that follows each `where`.
@@ -18,11 +19,12 @@ pub type UserName = Text
 pub data Place { details: PlaceDetails, is_retired: Bool = false }
 
 // This keeps two places from having the same name.
-pub data PlaceIndexes { name: store.Index<Text> }
+pub data PlaceIndexes { name: store.Index<Text>, name_key: store.Index<Text> }
 
 pub PlaceIndexes is store.Indexes<Text, Place> {
   fn add_keys(edit self, _id: Text, place: Place) {
     @name.add_unique(unicode.name_key(place.details.name))
+    @name_key.add(naming.key(place.details.name))
   }
 }
 
@@ -32,11 +34,12 @@ pub type CarrierName = Text
 
 pub data Carrier { name: CarrierName, is_retired: Bool = false }
 
-pub data CarrierIndexes { name: store.Index<Text> }
+pub data CarrierIndexes { name: store.Index<Text>, name_key: store.Index<Text> }
 
 pub CarrierIndexes is store.Indexes<Text, Carrier> {
   fn add_keys(edit self, _id: Text, carrier: Carrier) {
     @name.add_unique(unicode.name_key(carrier.name))
+    @name_key.add(naming.key(carrier.name))
   }
 }
 
@@ -139,6 +142,22 @@ pub State is saved_state.Stored {
       town_is_moderated,
     )
     proved require kept_town
+
+    // Older rows may be twins, or have unreadable names, so this only tests a name as it's given.
+    new_names_are_clear = places.all_new_values(
+      before.places,
+      place => place.details.name,
+      name => naming.is_readable(name)
+        and places.count_by(it => it.name_key, naming.key(name)) <= 1,
+    )
+      and carriers.all_new_values(
+        before.carriers,
+        carrier => carrier.name,
+        name => naming.is_readable(name)
+          and carriers.count_by(it => it.name_key, naming.key(name)) <= 1,
+      )
+    kept_names = tx.keeps_rule("a new name can be read, and has no twin", new_names_are_clear)
+    proved require kept_names
 
     // The next rule lets a moderator remove results, so it wouldn't stop this.
     town_is_unchanged = places.all_changes(before.places, (_, _, _) => false)

@@ -62,6 +62,13 @@ test "only a moderator changes the carriers, and never deletes one" {
   expect not is_allowed("mo", :admin, town => town.carriers.remove("summit"))
 }
 
+test "a new name can be read, and has no twin, even a retired one" {
+  (place_id, carrier_id) = each(("field", "summit"), ("new", "new"))
+  (place_name, name) = each(("M ill", "By gone"), ("\u{200B}", "\u{200B}"), ("A\nB", "A\nB"))
+  expect not is_allowed("mo", :admin, town => town.places.put(place_id, place_named(place_name)))
+  expect not is_allowed("mo", :admin, town => town.carriers.put(carrier_id, Carrier { name }))
+}
+
 test "no result is lost in a change to the town's lists" {
   expect not is_allowed("mo", :moderator, town => {
     town.places.put("library", Place { ..place_named("Library"), is_retired: true })
