@@ -1,7 +1,9 @@
 # Notes
 
 ## Open questions
-None.
+- **May a retired twin be restored?** A town that had "Feed Store" twice can retire one and bring it
+  back, so that both are listed again. We allow it, since it undoes retiring the wrong one, and twins'
+  results aren't merged. The alternative is to have a moderator rename it first.
 
 ## Rules that must always hold
 A *spot* is a place, either indoors or outdoors.
@@ -29,6 +31,9 @@ A *spot* is a place, either indoors or outdoors.
 11. Nobody gets a new account unless a moderator or an admin invites them, apart from an admin who's
     named in the server's settings.
 12. No account, result or saved week is lost in an upgrade, even of someone who joined by themselves.
+13. A place is never given another place's name, even a retired one's, and nor is a carrier. Capitals,
+    spaces of every kind and invisible characters make no difference. A new name has something
+    visible in it, and no line break.
 
 ## Other rules
 The owner has settled these:
@@ -52,8 +57,8 @@ We chose these:
 - A report's form suggests today, until the tester begins to fill it in. A reload suggests today again.
 - Withdrawing a result doesn't bring back the one that it replaced.
 - Residents don't see who sent a result, since where someone tests hints at where they spend the week.
-- Two places can't share a name, whatever its capitals, and nor can two carriers. Names that differ by
-  an inner space or an invisible character count as different.
+- A name that breaks rule 13 and was saved earlier is kept. Its place or carrier can still be renamed,
+  retired, restored, or edited under that same name.
 - A place can be outdoors only, such as a ball field, and then has no indoor spot.
 - Hours at a spot that's no longer listed are kept, but left out of the chart, which says so.
 - Carriers are ranked by their worst case, so that a lack of tests never helps one. Ties go by the

@@ -1,8 +1,8 @@
 // The phone carriers, which moderators look after.
 import calls { Edit, Seen }
-import unicode
 import server/backend { Staff, Tx }
 import ./access
+import ./naming
 import ./state { State }
 
 pub type CarrierName = state.CarrierName
@@ -19,7 +19,7 @@ export query list(_: Staff, db: State) -> List<Carrier> {
 
 export mutation add(_: Staff, edit db: State, edit tx: Tx, name: CarrierName) -> Text {
   id = tx.new_id()
-  check_name_is_free(db, id, name)
+  check_new_name(db, id, name)
   db.carriers.insert(id, state.Carrier { name })
   id
 }
@@ -32,7 +32,7 @@ export mutation rename(
 ) -> CarrierName {
   saved = access.carrier(db, id)
   name = change.over(saved.name)
-  check_name_is_free(db, id, name)
+  if name != saved.name { check_new_name(db, id, name) }
   db.carriers.put(id, state.Carrier { ..saved, name })
   name
 }
@@ -44,10 +44,12 @@ export mutation set_retired(_: Staff, edit db: State, seen: Seen<Carrier>, is_re
   db.carriers.put(id, state.Carrier { ..saved, is_retired })
 }
 
-fn check_name_is_free(db: State, id: Str, name: Str) {
-  (holder_id, holder) = db.carriers.find(it => it.name, unicode.name_key(name)) else return
-  if holder_id == id { return }
-  if holder.is_retired {
+fn check_new_name(db: State, id: Str, name: Str) {
+  naming.check_is_readable(name)
+  holders = db.carriers.all_with_key(it => it.name_key, naming.key(name)).to_list()
+  twins = holders.filter(((holder_id, _)) => holder_id != id)
+  if twins.is_empty() { return }
+  if twins.all(((_, twin)) => twin.is_retired) {
     fail calls.invalid("A retired carrier has that name. You can restore it.")
   }
 

@@ -37,9 +37,10 @@ test "a moderator lists, renames, retires and restores a carrier" with test_tabs
 }
 
 test "a carrier that's added several times at once is listed once" {
+  gap = each("", " ")
   play(() => {
     admin = signed_in("admin")
-    replies = tasks.map_index(4, _ => admin.post_call(Server.carriers.add("Summit")))
+    replies = tasks.map_index(4, i => admin.post_call(Server.carriers.add("Sum{gap.repeat(i)}mit")))
     expect replies.count(reply => reply.contains("That carrier is already listed.")) == 3
     expect admin.send(Server.carriers.list()).size == 1
   })

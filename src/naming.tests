@@ -4,9 +4,9 @@ import sim
 import server/scenarios { TestClient }
 import ../share/place { PlaceDetails }
 import ./account { signed_in }
-import ./carriers
+import ./carriers { set_carrier_retired }
 import ./main { play }
-import ./places { add_place }
+import ./places { add_place, set_place_retired }
 
 type Kind = place | carrier
 
@@ -53,6 +53,22 @@ test "a name isn't listed again with other spaces, or with an invisible characte
     _ = kind.add(admin, "Basin Wireless 5G")
     kind.rename(admin, basin, "Basin Wireless", "BasinWireless")
     expect kind.all_names(admin) == ["Basin Wireless 5G", "BasinWireless", "Summit"]
+  })
+}
+
+test "a retired name can't be given a twin" with scenarios {
+  kind = each(Kind.all)
+  play(() => {
+    admin = signed_in("admin")
+    (mill, summit) = (kind.add(admin, "Old Mill"), kind.add(admin, "Summit"))
+    match kind {
+      :place => set_place_retired(admin, mill, true)
+      :carrier => set_carrier_retired(admin, mill, true)
+    }
+
+    refusal = "A retired {kind.name} has that name. You can restore it."
+    expect kind.add(admin, "oldmill") fails e and e.message == refusal
+    expect kind.rename(admin, summit, "Summit", "oldmill") fails e and e.message == refusal
   })
 }
 

@@ -10,7 +10,7 @@ import ./grid
 import ./main { play_on_disk }
 import ./moderation
 import ./outlook
-import ./places { set_place_retired }
+import ./places { add_place, set_place_retired }
 import ./reset
 
 with scenarios
@@ -95,6 +95,18 @@ test "each old name can be retired, restored, kept through an edit, and replaced
     expect admin.send(Server.places.update(place.id, Edit.of(edited, renamed))) == renamed
     _ = admin.send(Server.carriers.rename(carrier.id, Edit.of(carrier.name, carrier.name)))
     expect admin.send(Server.carriers.rename(carrier.id, Edit.of(carrier.name, "Mesa"))) == "Mesa"
+  })
+}
+
+test "old twins don't get a third, whichever of them is retired" {
+  at = each(0, 1)
+  play_in_old_town(() => {
+    admin = with_new_password("admin")
+    set_place_retired(admin, admin.send(Server.places.list())[at].id, true)
+    set_carrier_retired(admin, admin.send(Server.carriers.list())[at].id, true)
+    expect add_place(admin, "FeedStore") fails e and e.message == "That place is already listed."
+    expect admin.send(Server.carriers.add("BasinWireless")) fails e
+      and e.message == "That carrier is already listed."
   })
 }
 

@@ -1,9 +1,9 @@
 // The town's gathering places, which moderators look after.
 import calls { Edit, Seen }
-import unicode
 import server/backend { Staff, Tx, User }
 import ../share/place { PlaceDetails }
 import ./access
+import ./naming
 import ./state { State }
 
 pub data Place { key id: Text, details: PlaceDetails, is_retired: Bool }
@@ -19,7 +19,7 @@ export query list(_: User, db: State) -> List<Place> {
 
 export mutation add(_: Staff, edit db: State, edit tx: Tx, details: PlaceDetails) -> Text {
   id = tx.new_id()
-  check_name_is_free(db, id, details.name)
+  check_new_name(db, id, details.name)
   db.places.insert(id, state.Place { details })
   id
 }
@@ -32,7 +32,7 @@ export mutation update(
 ) -> PlaceDetails {
   saved = access.place(db, id)
   details = change.over(saved.details)
-  check_name_is_free(db, id, details.name)
+  if details.name != saved.details.name { check_new_name(db, id, details.name) }
   db.places.put(id, state.Place { ..saved, details })
   details
 }
@@ -44,10 +44,12 @@ export mutation set_retired(_: Staff, edit db: State, seen: Seen<Place>, is_reti
   db.places.put(id, state.Place { ..saved, is_retired })
 }
 
-fn check_name_is_free(db: State, id: Str, name: Str) {
-  (holder_id, holder) = db.places.find(it => it.name, unicode.name_key(name)) else return
-  if holder_id == id { return }
-  if holder.is_retired {
+fn check_new_name(db: State, id: Str, name: Str) {
+  naming.check_is_readable(name, field: "name")
+  holders = db.places.all_with_key(it => it.name_key, naming.key(name)).to_list()
+  twins = holders.filter(((holder_id, _)) => holder_id != id)
+  if twins.is_empty() { return }
+  if twins.all(((_, twin)) => twin.is_retired) {
     fail calls.invalid("A retired place has that name. You can restore it.", field: "name")
   }
 

@@ -59,6 +59,7 @@ test "a place needs a name of its own" with test_tabs {
       (" ", "Enter a name of up to 60 characters."),
       (" CAFÉ", "That place is already listed."),
       ("mill", "A retired place has that name. You can restore it."),
+      ("\u{200B}", "Enter a name that can be seen."),
     ] {
       tab.type("Name", name)
       tab.click("Add place")

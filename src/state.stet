@@ -18,14 +18,11 @@ pub type UserName = Text
 
 pub data Place { details: PlaceDetails, is_retired: Bool = false }
 
-// This keeps two places from having the same name.
-pub data PlaceIndexes { name: store.Index<Text>, name_key: store.Index<Text> }
+// This isn't unique, or a town that already has twins wouldn't open. `State.rules` stops new ones.
+pub data PlaceIndexes { name_key: store.Index<Text> }
 
 pub PlaceIndexes is store.Indexes<Text, Place> {
-  fn add_keys(edit self, _id: Text, place: Place) {
-    @name.add_unique(unicode.name_key(place.details.name))
-    @name_key.add(naming.key(place.details.name))
-  }
+  fn add_keys(edit self, _id: Text, place: Place) { @name_key.add(naming.key(place.details.name)) }
 }
 
 pub type CarrierName = Text
@@ -34,13 +31,10 @@ pub type CarrierName = Text
 
 pub data Carrier { name: CarrierName, is_retired: Bool = false }
 
-pub data CarrierIndexes { name: store.Index<Text>, name_key: store.Index<Text> }
+pub data CarrierIndexes { name_key: store.Index<Text> }
 
 pub CarrierIndexes is store.Indexes<Text, Carrier> {
-  fn add_keys(edit self, _id: Text, carrier: Carrier) {
-    @name.add_unique(unicode.name_key(carrier.name))
-    @name_key.add(naming.key(carrier.name))
-  }
+  fn add_keys(edit self, _id: Text, carrier: Carrier) { @name_key.add(naming.key(carrier.name)) }
 }
 
 pub data Report { call: TestCall, sent_at: Moment }
