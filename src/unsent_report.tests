@@ -1,10 +1,11 @@
 // A report that's begun isn't lost without a question.
 import test_tabs { BrowserTab, css }
 import server/scenarios { wait }
-import ./account { joined }
+import ../share/coverage { square_at }
+import ./account { joined, signed_in }
 import ./main { play }
 import ./moderation
-import ./small_town { Town, entering, small_town }
+import ./small_town { Town, entering, report, small_town }
 import ./week { PlaceHours }
 
 with scenarios
@@ -59,5 +60,128 @@ test "Ann is asked, stays, is asked again, and discards her report" with test_ta
     tab.press("escape")
     expect not tab.is_visible(question) and not tab.is_visible("Send result")
     expect tab.browser_messages().is_empty()
+  })
+}
+
+type Exit = escape | close_button | click_outside | swipe | back
+
+fn leave_by(tab: BrowserTab, exit: Exit) {
+  match exit {
+    :escape => tab.press("escape")
+    :close_button => tab.click("Close")
+    :click_outside => {
+      tab.point_at(css(".square-sheet"), -100.0, 300.0)
+      tab.pointer_down()
+      tab.pointer_up()
+    }
+    :swipe => {
+      tab.finger_down(css(".square-sheet h2"), 5.0, 5.0)
+      tab.finger_move(css(".square-sheet h2"), 400.0, 5.0)
+      tab.finger_up()
+    }
+    :back => tab.back()
+  }
+
+  wait(1s)
+}
+
+fn fields_of(tab: BrowserTab) -> (Bool, Text, Text) {
+  (tab.is_checked("It failed"), tab.value("Day of the call"), tab.value("Note (optional)"))
+}
+
+// Back is asked about in the browser's own pop-up, to which a test's tab says no.
+fn check_can_stay(tab: BrowserTab, exit: Exit) {
+  (typed, pop_ups) = (fields_of(tab), tab.browser_messages().size)
+  leave_by(tab, exit)
+  if exit is :back {
+    expect tab.browser_messages()[pop_ups..].any(message => message.contains(question))
+  } else {
+    expect tab.is_visible(question)
+    tab.click("Keep it")
+  }
+
+  expect fields_of(tab) == typed
+}
+
+test "every way out asks, once any field has been changed" with test_tabs {
+  set_time_limit(2m)
+  (opener, field) = (each(Opener.grid, Opener.next_test), each("outcome", "day", "note"))
+  play(() => {
+    tab = anns_open_sheet(small_town(), opener)
+    match field {
+      "outcome" => tab.click("It failed")
+      "day" => tab.type("Day of the call", "2027-02-20")
+      else => tab.type("Note (optional)", "By the buses")
+    }
+
+    for exit in Exit.all { check_can_stay(tab, exit) }
+    tab.reload()
+    expect tab.browser_messages().any(message => message.contains("Leave site?"))
+  })
+}
+
+test "every way out closes an untouched form at once" with test_tabs {
+  set_time_limit(2m)
+  (opener, exit) = (each(Opener.grid, Opener.next_test), each(Exit.all))
+  play(() => {
+    tab = anns_open_sheet(small_town(), opener)
+    leave_by(tab, exit)
+    expect not tab.is_visible("Send result") and not tab.is_visible(question)
+    expect tab.browser_messages().is_empty()
+  })
+}
+
+test "a form is still untouched after midnight has changed its day" with test_tabs {
+  play(() => {
+    tab = anns_open_sheet(small_town(), :grid)
+    tab.hide()
+    wait(24h)
+    tab.show()
+    expect tab.value("Day of the call") == "2027-03-02"
+    tab.press("escape")
+    expect not tab.is_visible("Send result") and not tab.is_visible(question)
+  })
+}
+
+test "a report is kept through a dead spot, and closes at once when it's sent" with test_tabs {
+  set_time_limit(2m)
+  opener = each(Opener.grid, Opener.next_test)
+  play(() => {
+    town = small_town()
+    tab = anns_open_sheet(town, opener)
+    tab.set_network(:offline)
+    begin_report(tab)
+    tab.click("Send result")
+    check_can_stay(tab, :escape)  // while it's still trying
+    wait(2m)
+    for exit in Exit.all { check_can_stay(tab, exit) }
+
+    tab.set_network(:ok)
+    wait(1m)
+    pop_ups = tab.browser_messages().size
+    tab.click("Send result")
+    expect not tab.is_visible("Send result") and not tab.is_visible(question)
+    expect tab.browser_messages().size == pop_ups
+    sent = town.admin.send(Server.moderation.reports())
+    expect sent.size == 1 and sent[0].report.call.note == "By the buses"
+  })
+}
+
+test "a report is kept while the screen behind it changes" with test_tabs {
+  set_time_limit(2m)
+  opener = each(Opener.grid, Opener.next_test)
+  play(() => {
+    town = small_town()
+    (tab, laptop) = (anns_open_sheet(town, opener), signed_in("ann"))
+    begin_report(tab)
+    report(laptop, square_at(town.school, :indoors, town.prairie), :worked)
+    wait(5s)
+    tab.click("Withdraw")
+    check_can_stay(tab, :escape)
+
+    _ = laptop.send(entering(laptop, []))
+    wait(5s)
+    expect has_report(tab)
+    check_can_stay(tab, :escape)
   })
 }
