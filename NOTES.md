@@ -4,6 +4,8 @@
 - **May a retired twin be restored?** A town that had "Feed Store" twice can retire one and bring it
   back, so that both are listed again. We allow it, since it undoes retiring the wrong one, and twins'
   results aren't merged. The alternative is to have a moderator rename it first.
+- **Should a begun report stay open if its spot or carrier is retired?** It can't be sent then, so
+  there's nothing to ask. The sheet goes, and the page says why and quotes the note.
 
 ## Rules that must always hold
 A *spot* is a place, either indoors or outdoors.
@@ -34,6 +36,8 @@ A *spot* is a place, either indoors or outdoors.
 13. A place is never given another place's name, even a retired one's, and nor is a carrier. Capitals,
     spaces of every kind and invisible characters make no difference. A new name has something
     visible in it, and no line break.
+14. I'm asked before I leave a report that I've begun, by any way out, and if I stay it's as I typed
+    it. An untouched form closes at once, and so does one that has just been sent.
 
 ## Other rules
 The owner has settled these:
@@ -55,6 +59,9 @@ We chose these:
   by that day, and on the same day by which was sent last.
 - A test from more than 365 days ago isn't accepted.
 - A report's form suggests today, until the tester begins to fill it in. A reload suggests today again.
+- Back, a reload and closing the tab ask about a begun report in the browser's own pop-up. A phone may
+  skip that for the last two.
+- A report that's discarded while it's being sent may still arrive, and the question says so.
 - Withdrawing a result doesn't bring back the one that it replaced.
 - Residents don't see who sent a result, since where someone tests hints at where they spend the week.
 - A name that breaks rule 13 and was saved earlier is kept. Its place or carrier can still be renamed,

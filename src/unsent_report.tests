@@ -5,6 +5,7 @@ import ../share/coverage { square_at }
 import ./account { joined, signed_in }
 import ./main { play }
 import ./moderation
+import ./places { set_place_retired }
 import ./small_town { Town, entering, report, small_town }
 import ./week { PlaceHours }
 
@@ -152,7 +153,11 @@ test "a report is kept through a dead spot, and closes at once when it's sent" w
     tab.set_network(:offline)
     begin_report(tab)
     tab.click("Send result")
-    check_can_stay(tab, :escape)  // while it's still trying
+
+    // A dialog ignores Escape for the first 30 seconds of sending.
+    tab.press("escape")
+    expect has_report(tab)
+    for exit in [Exit.close_button, Exit.back] { check_can_stay(tab, exit) }
     wait(2m)
     for exit in Exit.all { check_can_stay(tab, exit) }
 
@@ -183,5 +188,69 @@ test "a report is kept while the screen behind it changes" with test_tabs {
     wait(5s)
     expect has_report(tab)
     check_can_stay(tab, :escape)
+  })
+}
+
+test "a sheet closes in a dead spot, if it's untouched or discarded" with test_tabs {
+  (opener, is_begun) = (each(Opener.grid, Opener.next_test), each(false, true))
+  play(() => {
+    tab = anns_open_sheet(small_town(), opener)
+    tab.set_network(each(:offline, :late_request(20s)), optional: true)
+    if is_begun { begin_report(tab) }
+    tab.click("Close")
+    if is_begun { tab.click("Discard") }
+    expect not tab.is_visible("Send result")
+  })
+}
+
+test "the question goes with the sheet if the report gets through meanwhile" with test_tabs {
+  opener = each(Opener.grid, Opener.next_test)
+  play(() => {
+    town = small_town()
+    tab = anns_open_sheet(town, opener)
+    begin_report(tab)
+    tab.set_network(:late_request(5s))
+    tab.click("Send result")
+    tab.click("Close")
+    expect tab.is_visible("It's still being sent, so it may arrive anyway.")
+    wait(20s)
+    expect not tab.is_visible(question) and not tab.is_visible("Send result")
+    expect tab.address() == opener.address
+    expect town.admin.send(Server.moderation.reports()).size == 1
+  })
+}
+
+test "pressing Escape again and again never discards a report" with test_tabs {
+  opener = each(Opener.grid, Opener.next_test)
+  play(() => {
+    tab = anns_open_sheet(small_town(), opener)
+    begin_report(tab)
+    for _ in 0..7 { tab.press("escape") }
+    tab.click("Keep it")
+    expect has_report(tab)
+    check_can_stay(tab, :click_outside)
+  })
+}
+
+test "a report that's back after a reload is still asked about" with test_tabs {
+  play(() => {
+    tab = anns_open_sheet(small_town(), :grid)
+    begin_report(tab)
+    tab.reload()
+    expect has_report(tab)
+    check_can_stay(tab, :escape)
+  })
+}
+
+test "if its place is retired, a report's tester is told why it has gone" with test_tabs {
+  opener = each(Opener.grid, Opener.next_test)
+  play(() => {
+    town = small_town()
+    tab = anns_open_sheet(town, opener)
+    begin_report(tab)
+    set_place_retired(town.admin, town.school, true)
+    wait(5s)
+    expect tab.has_text(css("body"), "That spot is no longer listed.")
+    expect tab.has_text(css("body"), "By the buses")
   })
 }

@@ -14,6 +14,9 @@ import ./verdict { verdict_on }
 view CompareScreen() at "/compare" in Layout {
   live mine = await Server.outlook.mine()
 
+  // This isn't in the address, or the browser's history would show where they spend the week.
+  var picked: Square? = none
+
   <title>"Compare carriers"</title>
   <header>
     <hgroup>
@@ -40,15 +43,17 @@ view CompareScreen() at "/compare" in Layout {
   } else if @mine.carriers.is_empty() {
     <p class="empty">"Your chart will appear once a moderator has listed a carrier."</p>
   } else {
-    <Comparison mine={@mine}/>
+    <Comparison mine={@mine} on.pick={@picked = value}/>
+  }
+
+  // This is outside the comparison, so that a report outlasts a change to the week.
+  if @picked is some(square) {
+    <PickedSquare square={square} on.close={@picked = none}/>
   }
 }
 
-view Comparison(mine: Outlook) {
+view Comparison(mine: Outlook, on.pick: Square) {
   live said = verdict_on(mine.carriers)
-
-  // This isn't in the address, or the browser's history would show where they spend the week.
-  var picked: Square? = none
 
   <div class="columns findings">
     <div class="card finding verdict">
@@ -56,14 +61,11 @@ view Comparison(mine: Outlook) {
       <h2>{@said.headline}</h2>
       <p class="muted">{@said.reason}</p>
     </div>
-    <NextTest to_test={mine.to_test} on.pick={@picked = value}/>
+    <NextTest to_test={mine.to_test} on.pick={on.pick(value)}/>
   </div>
   <ServiceChart carriers={mine.carriers} total={mine.counted}/>
   <h2>"Spot by spot"</h2>
-  <StaysTable stays={mine.stays} carriers={mine.carriers} on.pick={@picked = value}/>
-  if @picked is some(square) {
-    <PickedSquare square={square} on.close={@picked = none}/>
-  }
+  <StaysTable stays={mine.stays} carriers={mine.carriers} on.pick={on.pick(value)}/>
 }
 
 view PickedSquare(square: Square, on.close) {

@@ -3,6 +3,7 @@ import calls
 import form_state
 import icons { Icon }
 import locale
+import router
 import tab
 import widgets/dialog
 import widgets/toasts
@@ -12,33 +13,71 @@ import ../../src/reports { SquareReports }
 import ./layout { Field }
 import ./status { StatusBadge, StatusIcon, meaning_of }
 
+const discard_question = "Discard this report?"
+
 pub view SquareSheet(square: Square, found: SquareReports, on.close) {
   live status = found.tally.status()
   live decision = calls.deciding_on(found.mine)
+  live is_begun = form_state.is_dirty("test-call")
 
-  <dialog.Sheet side={:right} class="square-sheet" aria-label="Test calls" on.close={on.close()}>
+  // Someone in a dead spot has to keep this form until they have signal.
+  task ask_before_leaving {
+    run while @is_begun
+
+    await router.ask_before_leaving(discard_question)
+  }
+
+  action send_result(call: TestCall) {
+    skip if running
+
+    await Server.reports.send(square, @decision.seen, call)
+    toasts.show("Thank you. Your result is on the grid.", kind: :success)
+    ask_and_close.stop()  // There's no longer anything to ask about.
+    on.close()
+  }
+
+  action ask_and_close() {
+    skip if running
+
+    if @is_begun {
+      detail = if send_result.running {
+        "It's still being sent, so it may arrive anyway."
+      } else {
+        "What you've entered here will be lost."
+      }
+
+      should_discard = await dialog.confirm(
+        discard_question,
+        detail,
+        accept: "Discard",
+        decline: "Keep it",
+        is_destructive: true,
+      )
+      if not should_discard { return }
+    }
+
+    await on.close()
+  }
+
+  <dialog.Sheet
+    side={:right}
+    class="square-sheet"
+    aria-label="Test calls"
+    on.close={ask_and_close()}
+  >
     <div class="stack">
       <header>
         <hgroup>
           <h2>{found.place_name}</h2>
           <p>"{square.spot.setting.label}, on {found.carrier_name}"</p>
         </hgroup>
-        <button class="icon ghost" aria-label="Close" on.click={on.close()}>
+        <button class="icon ghost" aria-label="Close" on.click={ask_and_close()}>
           <Icon name={icons.x}/>
         </button>
       </header>
       <p class="row summary"><StatusBadge status={@status}/>{meaning_of(@status)}</p>
 
-      <form
-        id="test-call"
-        class="card"
-        key={square}
-        on.submit={
-          await Server.reports.send(square, @decision.seen, form)
-          toasts.show("Thank you. Your result is on the grid.", kind: :success)
-          on.close()
-        }
-      >
+      <form id="test-call" class="card" key={square} on.submit={send_result(form)}>
         <h3>
           if found.mine is none { "Report a test call" } else { "Replace your result" }
         </h3>
