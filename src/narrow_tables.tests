@@ -1,6 +1,7 @@
 // How the grid and the table under the chart are laid out, which takes a real browser.
-import test_tabs { BrowserTab, css }
+import test_tabs { BoundingBox, BrowserTab, css }
 import server/scenarios { TestClient }
+import ../share/coverage { Setting }
 import ./account { joined }
 import ./carriers
 import ./main { play }
@@ -39,5 +40,56 @@ test "on a phone, the search box is clear of the totals" with test_tabs {
     tab.resize(390, 844)
     totals = tab.bounding_box(css(".stats"))
     expect tab.bounding_box(css("input[type=search]")).y - (totals.y + totals.height) >= 12.0
+  })
+}
+
+// Returns the boxes of whatever in the table shows just this text.
+fn labels(tab: BrowserTab, text: Str) -> List<BoundingBox> {
+  tab.bounding_boxes(css(".squares :not(:has(*))", text: text))
+}
+
+fn is_above(label: BoundingBox, square: BoundingBox) -> Bool {
+  label.y < square.y and square.x < label.x + label.width / 2.0 < square.x + square.width
+}
+
+fn is_beside(label: BoundingBox, square: BoundingBox) -> Bool {
+  label.x < square.x and square.y < label.y + label.height / 2.0 < square.y + square.height
+}
+
+// Each of these is one word, so it's broken if it takes more than one line.
+const one_word_names: [Str] = [
+  "Communications", "Northland", "CONSUMER", "Wireless", "Appalachian", "Ridgeline", "Mint",
+  "Metro",
+]
+
+test "at any width, words are whole, and each square is in view and in line with its labels"
+    with test_tabs {
+  set_time_limit(5m)
+  address = each("/", "/compare")
+  (from, to) = each((0, 0), (0, 1), (1, 3), (1, 5), (0, 8))
+  play(() => {
+    tab = ann_with_carriers(one_word_names[from..to]).open_tab(address)
+    for width in [320, 390, 500, 639, 640, 700, 800, 1024, 1280] {
+      tab.resize(width, 844)
+      expect not tab.overflows_horizontally(css("html, .squares, .squares tr > *, .tile"))
+      for name in ["Prairie", "Summit"] + one_word_names[from..to] {
+        names = labels(tab, name)
+        expect names.all(label => label.height < 24.0)
+        squares = tab.bounding_boxes(css(".tile[aria-label*=' on {name}:']"))
+        expect squares.size == if address == "/" { 5 } else { 3 }
+        for square in squares {
+          expect square.width >= 24.0 and 0.0 <= square.x <= F64(width) - square.width
+          expect names.any(label => is_above(label, square) or is_beside(label, square))
+        }
+      }
+
+      if address != "/" { continue }
+      for setting in Setting.all {
+        settings = labels(tab, setting.label)
+        for square in tab.bounding_boxes(css(".tile[aria-label*=' {setting.name} on ']")) {
+          expect settings.any(label => is_above(label, square) or is_beside(label, square))
+        }
+      }
+    }
   })
 }
