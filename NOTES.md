@@ -66,6 +66,8 @@ We chose these:
 - Residents don't see who sent a result, since where someone tests hints at where they spend the week.
 - A name that breaks rule 13 and was saved earlier is kept. Its place or carrier can still be renamed,
   retired, restored, or edited under that same name.
+- Where the carriers' names don't fit across the grid or "Spot by spot" with their words whole, each
+  place has a line for each carrier instead. On a phone, that's from about four carriers.
 - A place can be outdoors only, such as a ball field, and then has no indoor spot.
 - Hours at a spot that's no longer listed are kept, but left out of the chart, which says so.
 - Carriers are ranked by their worst case, so that a lack of tests never helps one. Ties go by the

@@ -44,27 +44,56 @@ fieldset[name=code] { display: contents }
 .toned { color: var(--status-ink); background: var(--status-fill); border: 1px solid transparent }
 .toned.is-untested { border: 1px dashed var(--input) }
 
-/* A data table with a place, a detail, and then an equal column for each carrier. It never scrolls
-   sideways, so its header can stay in view. */
-.squares { overflow: visible }
-.squares table { table-layout: fixed; width: 100% }
+/* A data table with a place, a detail, and then a column for each carrier. Those are equal, unless
+   a word needs more room. It never scrolls sideways, so its header can stay in view. */
+.carrier-columns { container: carrier-columns / inline-size }
+.carrier-label { display: none; font-weight: 600; white-space: normal }
+.squares { overflow: visible; font-size: var(--font-size) }
+.squares table { width: 100% }
 .squares thead { position: sticky; top: var(--top-bar); z-index: 1; background: var(--background) }
-.squares th { white-space: normal; overflow-wrap: anywhere }
-.squares th:nth-child(1) { width: 26% }
-.squares th:nth-child(2) { width: 5.5rem }
+.squares th { white-space: normal; overflow-wrap: normal }
+.squares th:nth-child(1) { width: 26%; min-width: 10.5rem }
+.squares th:nth-child(2) { min-width: 5.5rem }
 .squares tr > :nth-child(n + 3) { padding-inline: 0.2rem }
-.squares th:nth-child(n + 3) { color: var(--foreground); font-weight: 600 }
+.squares th:nth-child(n + 3) { width: calc(66% / var(--carriers)); color: var(--foreground); font-weight: 600 }
 
 /* On a phone, each place's name goes on a line of its own, above its squares. */
 @media (width < 40rem) {
   .squares :is(table, thead, tbody) { display: block }
   .squares tr { display: flex; flex-wrap: wrap; align-items: center; padding-block: 0.5rem; border-bottom: 1px solid var(--border) }
-  .squares tr > :nth-child(n) { height: auto; padding: 0.125rem; border: 0; box-shadow: none }
+  .squares tr > :nth-child(n) { min-width: 0; height: auto; padding: 0.125rem; border: 0; box-shadow: none }
   .squares tr > :nth-child(1) { width: 100% }
   .squares tr > :nth-child(2) { width: 4rem; text-align: start }
-  .squares tr > :nth-child(n + 3) { flex: 1 1 0; min-width: 0; text-align: center }
+  .squares tr > :nth-child(n + 3) { flex: 1 1 0; min-width: min-content; text-align: center }
   .squares th { font-size: 0.75rem }
   .squares th:nth-child(1) { display: none }
+
+  /* Each row is laid out by itself, so this keeps a cell as wide as its heading. */
+  .carrier-label { display: block; visibility: hidden; height: 0; font-size: 0.75rem; overflow-wrap: normal }
+}
+
+/* 1em is the room that the carriers' headings need, and the other columns take 16rem, or 6 on a
+   phone. With less than that, each carrier gets a line, with its name beside its squares. */
+@container carrier-columns (width < calc(1em + 6rem)) or (37rem <= width < calc(1em + 16rem)) {
+  .squares :is(table, thead, tbody) { display: block }
+  .squares tr { display: flex; flex-wrap: wrap; align-items: center; padding-block: 0.5rem; border-bottom: 1px solid var(--border) }
+  .squares tr > :nth-child(n) { min-width: 0; height: auto; padding: 0.125rem; border: 0; box-shadow: none }
+  .squares tr > :nth-child(1) { display: block; flex: none; width: 40% }
+  .squares tr > :nth-child(2) { flex: none; width: 60%; text-align: center }
+  .squares td:nth-child(n + 3) { flex: none; min-width: 0; display: grid; grid-template-columns: 40% 60%; align-items: center; width: 100%; text-align: start }
+  .squares th:nth-child(n + 3) { display: none }
+  .carrier-label { display: block; visibility: inherit; height: auto; font-size: 0.875rem; font-weight: 400; overflow-wrap: anywhere }
+  .tiles { grid-auto-flow: column; grid-auto-columns: 1fr }
+
+  /* A place's two squares then share their cell's width. */
+  @container (width < 21rem) {
+    .tile small { display: none }
+  }
+
+  @container (width < 13rem) {
+    .squares .tile { justify-content: center; padding-inline: 0 }
+    .tile .word { display: none }
+  }
 }
 
 .tiles { display: grid; gap: 0.25rem; grid-auto-rows: 2.125rem; container-type: inline-size }

@@ -2,9 +2,10 @@
 import test_tabs { BoundingBox, BrowserTab, css }
 import server/scenarios { TestClient }
 import ../share/coverage { Setting }
-import ./account { joined }
+import ./account { joined, signed_in }
 import ./carriers
 import ./main { play }
+import ./places { add_place }
 import ./small_town { entering, tested_town }
 import ./week { PlaceHours }
 
@@ -90,6 +91,36 @@ test "at any width, words are whole, and each square is in view and in line with
           expect settings.any(label => is_above(label, square) or is_beside(label, square))
         }
       }
+    }
+  })
+}
+
+test "on a phone, each of six carriers is named in full, beside a square that opens"
+    with test_tabs {
+  set_time_limit(2m)
+  address = each("/", "/compare")
+  play(() => {
+    tab = ann_with_carriers(four_more).open_tab(address)
+    tab.resize(390, 844)
+    for name in ["Prairie", "Summit"] + four_more {
+      expect labels(tab, name).map(label => label.height < 24.0) == [true, true, true]
+      tab.click(css(".tile[aria-label^='School outdoors on {name}:']"))
+      expect tab.is_visible("Outdoors, on {name}")
+      tab.click("Close")
+    }
+  })
+}
+
+test "the longest names that are allowed don't push a square out of view" with test_tabs {
+  address = each("/", "/compare")
+  play(() => {
+    ann = ann_with_carriers(["W".repeat(30)])
+    place_id = add_place(signed_in("admin"), "W".repeat(60))
+    _ = ann.send(entering(ann, [PlaceHours { place_id, outdoors: 100.25 }]))
+    tab = ann.open_tab(address)
+    for width in [320, 390, 600, 700, 900, 1280] {
+      tab.resize(width, 844)
+      expect not tab.overflows_horizontally(css(".squares"))
     }
   })
 }

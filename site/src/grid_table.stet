@@ -5,6 +5,7 @@ import extra/data_table
 import ../../share/coverage { Tally }
 import ../../share/place { PlaceDetails, PlaceKind }
 import ../../src/grid { Grid, GridCarrier, Tile }
+import ./carrier_columns { CarrierColumns, CarrierLabel }
 import ./place_label { PlaceLabel }
 import ./status { StatusIcon }
 import ./table_pages { TablePages }
@@ -19,25 +20,28 @@ pub view GridTable(town: Grid) {
   live table = data_table.table(@rows, row => row.id, @columns)
 
   <data_table.Search table={@table}/>
-  <data_table.Table table={@table} label="Coverage" cards={false} class="squares">
-    view cell(row, field) {
-      if town.carriers.first_where(it => it.id == field) is some(carrier) {
-        <div class="tiles">
-          for tile in row.tiles if tile.square.carrier_id == carrier.id {
-            <TileLink tile={tile} place_name={row.details.name} carrier_name={carrier.name}/>
-          }
-        </div>
-      } else if field == "setting" {
-        <div class="tiles">
-          for spot in row.details.spots(row.id) key spot.setting {
-            <span class="setting">{spot.setting.label}</span>
-          }
-        </div>
-      } else {
-        <PlaceLabel details={row.details}/>
+  <CarrierColumns names={town.carriers.map(carrier => carrier.name)}>
+    <data_table.Table table={@table} label="Coverage" cards={false} class="squares">
+      view cell(row, field) {
+        if town.carriers.first_where(it => it.id == field) is some(carrier) {
+          <CarrierLabel name={carrier.name}/>
+          <div class="tiles">
+            for tile in row.tiles if tile.square.carrier_id == carrier.id {
+              <TileLink tile={tile} place_name={row.details.name} carrier_name={carrier.name}/>
+            }
+          </div>
+        } else if field == "setting" {
+          <div class="tiles">
+            for spot in row.details.spots(row.id) key spot.setting {
+              <span class="setting">{spot.setting.label}</span>
+            }
+          </div>
+        } else {
+          <PlaceLabel details={row.details}/>
+        }
       }
-    }
-  </data_table.Table>
+    </data_table.Table>
+  </CarrierColumns>
   <TablePages table={@table}/>
 }
 

@@ -4,6 +4,7 @@ import ../../share/coverage { Square }
 import ../../share/forecast { Stay }
 import ../../share/hours { hours_text }
 import ../../src/outlook { CarrierOutlook }
+import ./carrier_columns { CarrierColumns, CarrierLabel }
 import ./status { StatusIcon }
 import ./table_pages { TablePages }
 
@@ -16,29 +17,32 @@ pub view StaysTable(stays: List<Stay>, carriers: List<CarrierOutlook>, on.pick: 
     default_sort: "-hours",
   )
 
-  <data_table.Table table={@table} label="Your spots" cards={false} class="squares">
-    view cell(stay, field) {
-      spot_name = "{stay.place_name} {stay.spot.setting.name}"
-      if stay.statuses.first_where(it => it.carrier_id == field) is some(entry) {
-        <div class="tiles">
-          <button
-            class="plain tile toned is-{entry.status.name}"
-            aria-label="{spot_name} on {entry.carrier_name}: {entry.status.name}"
-            on.click={on.pick(Square { spot: stay.spot, carrier_id: entry.carrier_id })}
-          >
-            <StatusIcon status={entry.status}/>
-            <span class="word">{entry.status.label}</span>
-          </button>
-        </div>
-      } else if field == "hours" {
-        <span class="stay-hours">{hours_text(stay.hours)}</span>
-      } else {
-        <span class="stay-name">
-          <strong>{stay.place_name}</strong> ", {stay.spot.setting.name}"
-        </span>
+  <CarrierColumns names={carriers.map(carrier => carrier.name)}>
+    <data_table.Table table={@table} label="Your spots" cards={false} class="squares">
+      view cell(stay, field) {
+        spot_name = "{stay.place_name} {stay.spot.setting.name}"
+        if stay.statuses.first_where(it => it.carrier_id == field) is some(entry) {
+          <CarrierLabel name={entry.carrier_name}/>
+          <div class="tiles">
+            <button
+              class="plain tile toned is-{entry.status.name}"
+              aria-label="{spot_name} on {entry.carrier_name}: {entry.status.name}"
+              on.click={on.pick(Square { spot: stay.spot, carrier_id: entry.carrier_id })}
+            >
+              <StatusIcon status={entry.status}/>
+              <span class="word">{entry.status.label}</span>
+            </button>
+          </div>
+        } else if field == "hours" {
+          <span class="stay-hours">{hours_text(stay.hours)}</span>
+        } else {
+          <span class="stay-name">
+            <strong>{stay.place_name}</strong> ", {stay.spot.setting.name}"
+          </span>
+        }
       }
-    }
-  </data_table.Table>
+    </data_table.Table>
+  </CarrierColumns>
   <TablePages table={@table}/>
 }
 

@@ -1,0 +1,1 @@
+.stay-name { overflow-wrap: anywhere }
