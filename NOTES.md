@@ -1,53 +1,72 @@
 # Notes
 
 ## Open questions
-- **May a retired twin be restored?** A town that had "Feed Store" twice can retire one and bring it
-  back, so that both are listed again. We allow it, since it undoes retiring the wrong one, and twins'
-  results aren't merged. The alternative is to have a moderator rename it first.
-- **Should a begun report stay open if its spot or carrier is retired?** It can't be sent then, so
-  there's nothing to ask. The sheet goes, and the page says why and quotes the note.
+- **Should a place of my own be able to become outdoors only later, or stop being so?** The ticket only
+  offers that for a new one, so a mistake means deleting the place, with its hours and results.
 
 ## Rules that must always hold
-A *spot* is a place, either indoors or outdoors.
+A *spot* is a place, either indoors or outdoors. A place is the town's, or one resident's own. The
+carriers that I *compare* are the listed ones that I haven't unticked.
 
 | Who | May see | May do |
 |-|-|-|
-| A visitor | The places, the carriers and the grid | Accept an invitation, or sign in |
-| A resident | Also each result's date and note, and their own hours and chart | Report and withdraw their own results, and enter their own hours |
-| A moderator | Also who sent each result, and the accounts | Also list, edit and retire places and carriers, remove results, and invite or disable residents |
+| A visitor | The town's places, the carriers and the grid | Accept an invitation, or sign in |
+| A resident | Also each result's date and note, and their own places, hours and chart | Report and withdraw their own results, keep their own places, enter their own hours, and tick carriers |
+| A moderator | Also who sent each result on the grid, and the accounts | Also list, edit and retire the town's places and carriers, remove results from the grid, and invite or disable residents |
 | An admin | The same as a moderator | Also give roles, and disable moderators and other admins |
 
-1. Nobody else can see my weekly hours or anything worked out from them, not even an admin.
-   Moderators do see where I test, so they may guess that I spend time there.
-2. Nobody else can change my hours.
-3. My week never adds up to more than 168 hours.
+1. Nobody else can see my weekly hours, my own places, my results there, my choice of carriers or
+   anything worked out from them, or tell that I have any, not even an admin. Moderators do see which
+   of the town's spots I test, so they may guess that I spend time there.
+2. Nobody else can change any of those.
+3. My week never adds up to more than 168 hours, at the town's places and my own together.
 4. Only my latest result for a spot and a carrier counts. An older test never replaces a newer one.
-5. Nobody can report in my name or alter my result. Only I or a moderator can remove it.
-6. A result is only accepted for a spot and a carrier that are listed, and never for a future day.
+5. Nobody can report in my name or alter my result. Only I can remove it, or a moderator if it's on
+   the grid.
+6. A result is only accepted for a listed carrier, at a spot that's listed or is my own, and never for
+   a future day.
 7. A spot is working if every result that counts there worked, failing if every one failed, disputed
-   if they disagree, and untested if there are none.
-8. My hours at untested or disputed spots are shown as doubt, and never as working service.
-9. The spot that I'm told to test is the untested one where I spend the most hours.
-10. Only a moderator can change the places and the carriers. They're retired and never deleted, so
-    nobody's results or hours are lost with them.
+   if they disagree, and untested if there are none. At my own spots only my result counts, so they're
+   never disputed.
+8. Under each carrier that I compare, each of my hours counts once. Those at untested or disputed spots
+   are shown as doubt, and never as working service.
+9. The spot that I'm told to test is the one where I spend the most hours, of those that lack a result
+   for a carrier that I compare. It may be my own.
+10. Only a moderator can change the town's places and the carriers. They're retired and never deleted,
+    so nobody's results, hours or choice of carriers are lost with them.
 11. Nobody gets a new account unless a moderator or an admin invites them, apart from an admin who's
     named in the server's settings.
 12. No account, result or saved week is lost in an upgrade, even of someone who joined by themselves.
 13. A place is never given another place's name, even a retired one's, and nor is a carrier. Capitals,
     spaces of every kind and invisible characters make no difference. A new name has something
-    visible in it, and no line break.
+    visible in it, and no line break. My own places are only compared with each other, and the town's
+    with the town's.
 14. I'm asked before I leave a report that I've begun, by any way out, and if I stay it's as I typed
     it. An untouched form closes at once, and so does one that has just been sent.
+15. I have at most 10 places of my own. Deleting one takes its hours and results with it, and nothing
+    else. A screen that's out of date can't bring them back.
+16. Results at my own spots never reach the grid, its totals or Reports.
+17. Nothing on Compare claims anything about a carrier that I've unticked, and unticking loses no result.
 
 ## Other rules
 The owner has settled these:
 - Residents join by invitation only, and the sign-in screen says to ask a town moderator for one.
-- Moderators see who sent each result, so that they can stop a prankster. Whenever "Where to test next"
-  names a spot, it says what that gives away. A result that's sent from there is like any other.
+- Moderators see who sent each result on the grid, so that they can stop a prankster. Whenever "Where
+  to test next" names a town spot, it says what that gives away. A result that's sent from there is like
+  any other. At my own spots, that card and the form say that only I see the test.
+- My own place is marked "Only you" wherever it's shown. A new one can be outdoors only. Deleting one
+  asks first. Adding, renaming or deleting one keeps the other hours that I've typed.
+- Every carrier begins ticked, even one that's listed later. My choice is kept with my account, through
+  a carrier's being renamed, retired or restored. The unticked ones are named beside the verdict.
+- If unticking leaves fewer than two carriers, there's no verdict. With none, there's no chart and no
+  spot to test.
+- A retired twin may be restored, so that both are listed again.
+- A begun report's sheet goes without asking if its spot or carrier is retired, or its place is deleted.
+  The page says why, and quotes the note.
 - The chart is ordered by worst case, so a carrier that mostly fails comes above an untested one.
 - Reporting needs a connection, and nothing is queued.
 - The town has no time zone setting. The server takes any day that has begun somewhere on Earth.
-- A spot is untested if any listed carrier lacks a result there.
+- For me, a spot is untested if any carrier that I compare lacks a result there.
 - Any disagreement is a dispute, even nine to one.
 - Visitors see the grid and its counts, but no dates or notes.
 - Results don't expire.
@@ -74,8 +93,14 @@ We chose these:
   best case, and then by name. One is only called the best if its worst case beats every other's best
   case, and is only called beaten if another's worst case beats its best.
 - Of two untested spots with equal hours, the one that lacks more carriers is named, and then the first
-  by name.
+  by name. A town place comes before mine of the same name, as rule 13 compares them.
 - A week that lists a place twice is refused.
-- Hours that aren't saved yet aren't kept on the device, so the page asks before they're left.
-- Hours are rounded to a hundredth. Time that isn't spent at a listed place isn't counted.
+- Hours that aren't saved yet aren't kept on the device, so the page asks before they're left. Nor is
+  a name that's typed for my own place, or a report that's begun there.
+- Hours are rounded to a hundredth. Time that isn't spent at a listed place, or my own, isn't counted.
+- My week has my own places above the town's, in the order that I added them. Indoor hours at one that's
+  outdoors only are refused.
+- My own spot is on Compare, and so can be tested, once I've saved hours there. Clearing those hours
+  keeps its results.
+- With no carrier ticked, "Spot by spot" goes too.
 - A disabled resident's results go on counting until a moderator removes them.
