@@ -30,7 +30,7 @@ fn play_in_old_town(scene: fn()) {
 }
 
 // A scene can't check a real password's hash, so test/old_town.sh signs in with the old one.
-fn with_new_password(name: Str) -> TestClient {
+pub fn with_new_password(name: Str) -> TestClient {
   since = checkpoint()
   anonymous().send(Server.reset.send_link("{name}@example.com"))
   anonymous().send(Server.reset.set_password(mailed_code(name, since), "a-password"))

@@ -1,0 +1,35 @@
+// test/town_before_own_places/ was saved by the last release that had no ticks, and no places of
+// one's own. Ann has 35 hours at School indoors, where Prairie is failing and Summit is working,
+// and 6 at Library indoors, where Prairie is working and Summit is disputed.
+import test_tabs { css }
+import server/scenarios
+import ./main { play_on_disk }
+import ./moderation
+import ./old_town { with_new_password }
+
+with scenarios
+
+const state_0: [u8] = embed "../test/town_before_own_places/state.0"
+const state_1: [u8] = embed "../test/town_before_own_places/state.1"
+const state_end: [u8] = embed "../test/town_before_own_places/state.end"
+
+fn play_in_saved_town(scene: fn()) {
+  play_on_disk(
+    [("data/state.0", state_0), ("data/state.1", state_1), ("data/state.end", state_end)],
+    scene,
+  )
+}
+
+test "the town opens whole, and Ann's chart is as it was" with test_tabs {
+  play_in_saved_town(() => {
+    expect with_new_password("admin").send(Server.moderation.reports()).size == 5
+    tab = with_new_password("ann").open_tab("/compare")
+    expect tab.texts(css(".chart .name")) == ["Summit", "Prairie"]
+    expect tab.texts(css(".range")) == ["0 to 6 hours", "35 hours"]
+    expect tab.is_visible("Out of the 41 hours a week that you spend at the town's places.")
+    expect tab.is_visible("Summit suits your week best")
+
+    tab.click("My week")
+    expect tab.value("School indoors") == "35" and tab.value("Library indoors") == "6"
+  })
+}
