@@ -15,7 +15,7 @@
 
 .findings { --gap: 1rem; align-items: stretch }
 .finding { display: grid; align-content: start; gap: 0.5rem }
-.finding > * { margin: 0 }
+.finding > * { margin: 0; overflow-wrap: anywhere }
 .finding h2 { font-size: 1.375rem }
 
 .eyebrow {

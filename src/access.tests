@@ -23,6 +23,7 @@ test "each route keeps users apart" with scenarios {
     :shared("/_calls/reports/in_square"),
     :shared_input("/_calls/reports/*", "place_id"),
     :shared_input("/_calls/reports/*", "carrier_id"),
+    :shared_input("/_calls/ticks/set", "carrier_id"),
     // A chart draws on everyone's reports. The next test shows that it has nobody else's hours.
     :shared_reply("/_calls/outlook/mine"),
   ])

@@ -61,18 +61,22 @@ pub spec fn is_tally_of(db: State, square: Square, tally: Tally) -> Bool {
     and tally.status() == status_of(db, square)
 }
 
-// One carrier without a result is enough.
-pub spec fn is_untested(db: State, spot: Spot) -> Bool {
-  any carrier_id: Text {
-    is_listed_carrier(db, carrier_id) and status_of(db, Square { spot, carrier_id }) is :untested
-  }
-}
-
 // ## Weeks
 
 pub spec fn week_of(db: State, user_id: Text) -> Week {
   stored = db.sealed_week(user_id) else return Week {}
   stored.read(private_rows.read_as(user_id)) else Week {}
+}
+
+pub spec fn is_compared(db: State, week: Week, carrier_id: Text) -> Bool {
+  is_listed_carrier(db, carrier_id) and not week.unticked.has(carrier_id)
+}
+
+// One compared carrier without a result is enough.
+pub spec fn is_untested(db: State, week: Week, spot: Spot) -> Bool {
+  any carrier_id: Text {
+    is_compared(db, week, carrier_id) and status_of(db, Square { spot, carrier_id }) is :untested
+  }
 }
 
 // The week's hours at listed spots, in hundredths.

@@ -10,14 +10,18 @@ import ../share/hours { Hours }
 import ../share/place { PlaceDetails }
 import ./access
 import ./facts {
-  is_listed_carrier, is_listed_spot, is_untested, listed_time, status_of, time_with, week_of,
+  is_compared, is_listed_carrier, is_listed_spot, is_untested, listed_time, status_of, time_with,
+  week_of,
 }
 import ./state { Carrier, State, Week, total_of }
 
 pub data CarrierOutlook { key id: Text, name: Text, forecast: Forecast, standing: Standing }
 
+pub data Tick { key carrier_id: Text, name: Text, is_ticked: Bool }
+
 pub data Outlook {
-  carriers: List<CarrierOutlook>,  // The one with the best worst case is first.
+  ticks: List<Tick>,               // Each listed carrier has one, in order of name.
+  carriers: List<CarrierOutlook>,  // These are the ticked ones. The best worst case is first.
   stays: List<Stay>,
   to_test: Stay?,
   counted: Hours,
@@ -36,16 +40,24 @@ export query mine(user: User, db: State) -> Outlook {
   // The page offers a test with each carrier that's untested at a stay, so none may be missing.
   claim succeeds and every stay in result.stays {
     every id: Text {
-      is_listed_carrier(db, id) == (any entry in stay.statuses { entry.carrier_id == id })
+      is_compared(db, saved, id) == (any entry in stay.statuses { entry.carrier_id == id })
     }
   }
 
-  // Under each listed carrier, each of my hours at a listed spot is counted once, by its status.
+  // Each listed carrier can be ticked, and is shown as ticked just when it's compared.
+  claim succeeds and every id: Text {
+    is_listed_carrier(db, id) == (any tick in result.ticks { tick.carrier_id == id })
+  }
+
+  claim succeeds
+    and every tick in result.ticks { tick.is_ticked == is_compared(db, saved, tick.carrier_id) }
+
+  // Under each compared carrier, each of my hours at a listed spot is counted once, by its status.
   claim succeeds
     and every carrier in result.carriers { is_forecast_of(db, saved, carrier.id, carrier.forecast) }
   claim succeeds and result.carriers.all_distinct(carrier => carrier.id)
   claim succeeds and every id: Text {
-    is_listed_carrier(db, id) == (any carrier in result.carriers { carrier.id == id })
+    is_compared(db, saved, id) == (any carrier in result.carriers { carrier.id == id })
   }
 
   // Each carrier is rated against all of the others, and the best worst case comes first.
@@ -60,16 +72,17 @@ export query mine(user: User, db: State) -> Outlook {
   // The spot to test is one of mine that's untested, and no other such spot has more of my hours.
   claim succeeds
     and if result.to_test is some(chosen) {
-      result.stays.has(chosen) and is_untested(db, chosen.spot)
+      result.stays.has(chosen) and is_untested(db, saved, chosen.spot)
     }
 
   claim succeeds and every spot, hours in saved.hours {
-    if is_listed_spot(db, spot) and is_untested(db, spot) {
+    if is_listed_spot(db, spot) and is_untested(db, saved, spot) {
       result.to_test is some(chosen) and hours <= chosen.hours
     }
   }
 
-  (week, carriers) = (access.own_week(db, user), access.listed_carriers(db))
+  (week, listed) = (access.own_week(db, user), access.listed_carriers(db))
+  carriers = listed.filter(((id, _)) => not week.unticked.has(id))
   stays = stays_in(db, week, carriers)
   counted = Hours.units(stays.sum(stay => stay.hours.units))
   proof stays_are_the_listed_hours(db, week, stays)
@@ -82,6 +95,11 @@ export query mine(user: User, db: State) -> Outlook {
   }
 
   Outlook {
+    ticks: listed.map(((carrier_id, carrier)) => Tick {
+      carrier_id,
+      name: carrier.name,
+      is_ticked: not week.unticked.has(carrier_id),
+    }),
     carriers: ranked(carriers, stays),
     stays,
     to_test: spot_to_test(stays),

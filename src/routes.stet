@@ -12,6 +12,7 @@ import ./people
 import ./reports
 import ./reset
 import ./state { database }
+import ./ticks
 import ./week
 
 // `state.store_options` limits each account's changes. Nothing limits reads.
@@ -32,6 +33,7 @@ pub fn add(edit router: backend.Router) {
   people.add_routes(edit router)
   reports.add_routes(edit router)
   reset.add_routes(edit router)
+  ticks.add_routes(edit router)
   week.add_routes(edit router)
   backend.add_sign_out(edit router, database)
   router.background(() => account_mail.send_codes(database))

@@ -1,5 +1,6 @@
 // A town for scenes to begin from. They start on 2027-03-01.
 import calls { Edit, ExportCall, Seen }
+import test_tabs { BrowserTab, css }
 import time
 import server/scenarios { TestClient }
 import ../share/coverage { Outcome, Square, square_at }
@@ -87,6 +88,23 @@ pub fn tested_town() -> Town {
   report(cy, disputed, :failed, "2027-02-25", "In the basement")
   report(di, disputed, :worked, "2027-01-10")
   town
+}
+
+// Ann has 35 hours at School indoors and 6 at Library indoors. In `tested_town`, she's then without
+// service for 0 to 6 hours under Summit, and for 35 under Prairie.
+pub fn ann_in(town: Town) -> TestClient {
+  ann = joined("ann")
+  _ = ann.send(entering(ann, [
+    PlaceHours { place_id: town.library, indoors: 6 },
+    PlaceHours { place_id: town.school, indoors: 35 },
+  ]))
+  ann
+}
+
+// Returns the chart's rows, as in "Summit 0 to 6 hours, Prairie 35 hours".
+pub fn ranges(tab: BrowserTab) -> Text {
+  (names, spans) = (tab.texts(css(".chart .name")), tab.texts(css(".range")))
+  List.filled_by(names.size, i => "{names[i]} {spans[i]}").join(", ")
 }
 
 // Returns the call that makes these rows the whole of `resident`'s week.

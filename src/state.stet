@@ -56,7 +56,11 @@ pub fn SquareKey.square(self) -> Square {
   Square { spot, carrier_id: @carrier_id }
 }
 
-pub data Week { hours: Map<Spot, SpotHours> = Map() } where total_of(hours) <= whole_week
+// All that's private to one resident.
+pub data Week {
+  hours: Map<Spot, SpotHours> = Map(),
+  unticked: Set<Text> = Set(),  // Carriers' ids. Any other is ticked, so a new one begins that way.
+} where total_of(hours) <= whole_week
 
 pub fn total_of(hours: Map<Spot, SpotHours>) -> Hours {
   Hours.units(hours.values().sum(it => it.units))

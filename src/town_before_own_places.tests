@@ -28,6 +28,7 @@ test "the town opens whole, and Ann's chart is as it was" with test_tabs {
     expect tab.texts(css(".range")) == ["0 to 6 hours", "35 hours"]
     expect tab.is_visible("Out of the 41 hours a week that you spend at the town's places.")
     expect tab.is_visible("Summit suits your week best")
+    expect tab.is_checked("Prairie") and tab.is_checked("Summit")
 
     tab.click("My week")
     expect tab.value("School indoors") == "35" and tab.value("Library indoors") == "6"

@@ -38,8 +38,12 @@ export mutation save(
 
   claim if succeeds { shows(db, week_of(db, user.id), result) }
 
-  places = access.places(db)
-  rows = change.over(rows_for(access.own_week(db, user), places))
+  // Only the hours change.
+  spec before = week_of(old db, user.id)
+  claim identical(before, Week { ..week_of(db, user.id), hours: before.hours })
+
+  (places, saved) = (access.places(db), access.own_week(db, user))
+  rows = change.over(rows_for(saved, places))
   if not rows.all(row => db.places.has(row.place_id)) {
     fail calls.not_found("There's no such place.")
   }
@@ -51,7 +55,7 @@ export mutation save(
     fail calls.invalid("That comes to {with_unit(total)}, and a week has only 168.")
   }
 
-  week = Week { hours }
+  week = Week { ..saved, hours }
   db.put_week(user.id, Private(user.id, week))
   rows_for(week, places)
 }

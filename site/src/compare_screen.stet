@@ -4,6 +4,7 @@ import ../../share/coverage { Square }
 import ../../share/hours { with_unit }
 import ../../src/outlook { Outlook }
 import ../../src/reports
+import ./carrier_ticks { CarrierTicks }
 import ./layout { Layout }
 import ./next_test { NextTest }
 import ./service_chart { ServiceChart }
@@ -32,6 +33,7 @@ view CompareScreen() at "/compare" in Layout {
       "This leaves out {with_unit(@mine.left_out)} at spots that are no longer listed."
     </p>
   }
+  if not @mine.ticks.is_empty() { <CarrierTicks all={@mine.ticks}/> }
   if @mine.stays.is_empty() {
     <div class="empty">
       <Icon name={icons.calendar_clock}/>
@@ -40,7 +42,7 @@ view CompareScreen() at "/compare" in Layout {
       </p>
       <a class="button primary" href="/week">"Enter my hours"</a>
     </div>
-  } else if @mine.carriers.is_empty() {
+  } else if @mine.ticks.is_empty() {
     <p class="empty">"Your chart will appear once a moderator has listed a carrier."</p>
   } else {
     <Comparison mine={@mine} on.pick={@picked = value}/>
@@ -53,19 +55,28 @@ view CompareScreen() at "/compare" in Layout {
 }
 
 view Comparison(mine: Outlook, on.pick: Square) {
-  live said = verdict_on(mine.carriers)
+  live unticked = mine.ticks.filter(tick => not tick.is_ticked).map(tick => tick.name)
+  live has_unticked = not @unticked.is_empty()
+  live said = verdict_on(mine.carriers, has_unticked: @has_unticked)
 
   <div class="columns findings">
     <div class="card finding verdict">
       <p class="eyebrow"><Icon name={icons.scale}/>"What the tests show"</p>
       <h2>{@said.headline}</h2>
-      <p class="muted">{@said.reason}</p>
+      if @said.reason is some(reason) { <p class="muted">{reason}</p> }
+      if @has_unticked {
+        <p class="not-compared">"Not compared: {@unticked.join(", ")}."</p>
+      }
     </div>
-    <NextTest to_test={mine.to_test} on.pick={on.pick(value)}/>
+    if not mine.carriers.is_empty() {
+      <NextTest to_test={mine.to_test} has_unticked={@has_unticked} on.pick={on.pick(value)}/>
+    }
   </div>
-  <ServiceChart carriers={mine.carriers} total={mine.counted}/>
-  <h2>"Spot by spot"</h2>
-  <StaysTable stays={mine.stays} carriers={mine.carriers} on.pick={on.pick(value)}/>
+  if not mine.carriers.is_empty() {
+    <ServiceChart carriers={mine.carriers} total={mine.counted}/>
+    <h2>"Spot by spot"</h2>
+    <StaysTable stays={mine.stays} carriers={mine.carriers} on.pick={on.pick(value)}/>
+  }
 }
 
 view PickedSquare(square: Square, on.close) {

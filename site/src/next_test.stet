@@ -3,8 +3,9 @@ import icons { Icon }
 import ../../share/coverage { Square }
 import ../../share/forecast { Stay }
 import ../../share/hours { with_unit }
+import ./verdict { carrier_noun }
 
-pub view NextTest(to_test: Stay?, on.pick: Square) {
+pub view NextTest(to_test: Stay?, has_unticked: Bool, on.pick: Square) {
   <div class="card finding next-test">
     <p class="eyebrow"><Icon name={icons.phone_outgoing}/>"Where to test next"</p>
     if to_test is some(stay) {
@@ -25,7 +26,9 @@ pub view NextTest(to_test: Stay?, on.pick: Square) {
       </small>
     } else {
       <h2>"All your spots have been tested"</h2>
-      <p class="muted">"Every carrier has a result wherever you spend the week."</p>
+      <p class="muted">
+        "Every {carrier_noun(has_unticked)} has a result wherever you spend the week."
+      </p>
     }
   </div>
 }

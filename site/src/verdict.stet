@@ -3,35 +3,47 @@ import ../../share/forecast { Forecast }
 import ../../share/hours { hours_text, with_unit }
 import ../../src/outlook { CarrierOutlook }
 
-pub data Verdict { headline: Text, reason: Text }
+pub data Verdict { headline: Text, reason: Text? = none }
 
-// `ranked` has the carrier with the best worst case first.
-pub fn verdict_on(ranked: [CarrierOutlook]) -> Verdict {
+// `ranked` has the carrier with the best worst case first, and leaves out any that are unticked.
+pub fn verdict_on(ranked: [CarrierOutlook], has_unticked: Bool) -> Verdict {
+  if has_unticked and ranked.size < 2 {
+    return Verdict { headline: "Tick at least two carriers to compare." }
+  }
+
   [leader, _, ..] = ranked else return Verdict {
     headline: "There's nothing to compare yet",
     reason: "Only one carrier is listed.",
   }
 
+  carrier = carrier_noun(has_unticked)
+  scope = if has_unticked { "Of the ticked carriers, " } else { "" }
   match leader.standing {
     :best => Verdict {
-      headline: "{leader.name} suits your week best",
-      reason: "Even its worst case beats every other carrier's best.",
+      headline: "{scope}{leader.name} suits your week best",
+      reason: "Even its worst case beats every other {carrier}'s best.",
     }
     :unbeaten => {
       names = ranked.filter(it => it.standing is :unbeaten).map(it => it.name)
+      rival = if has_unticked { "another {carrier}" } else { "another" }
       Verdict {
-        headline: "No carrier beats {one_of(names)}",
-        reason: "However the doubtful spots turn out, the best that another could do is tie.",
+        headline: "No {carrier} beats {one_of(names)}",
+        reason: "However the doubtful spots turn out, the best that {rival} could do is tie.",
       }
     }
     :in_the_running | :beaten => {
       names = ranked.filter(it => it.standing is :in_the_running).map(it => it.name)
       Verdict {
         headline: "It's too soon to tell",
-        reason: "{one_of(names)} could come out best, depending on the spots that are in doubt.",
+        reason: "{scope}{one_of(names)} could come out best, depending on the spots that are in doubt.",
       }
     }
   }
+}
+
+// Nothing may be claimed of a carrier that's unticked.
+pub fn carrier_noun(has_unticked: Bool) -> Str {
+  if has_unticked { "ticked carrier" } else { "carrier" }
 }
 
 pub fn range_text(week: Forecast) -> Text {
