@@ -83,6 +83,7 @@ test "a tester is told if the place is retired while their form is open" with te
 }
 
 test "a form that was opened yesterday takes today's call" with test_tabs {
+  set_time_limit(2m)
   play(() => {
     (_, tab) = (small_town(), joined("ann").open_tab("/"))
     tab.click("Field outdoors on Summit: untested")

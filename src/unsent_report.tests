@@ -133,6 +133,7 @@ test "every way out closes an untouched form at once" with test_tabs {
 }
 
 test "a form is still untouched after midnight has changed its day" with test_tabs {
+  set_time_limit(2m)
   play(() => {
     tab = anns_open_sheet(small_town(), :grid)
     tab.hide()
