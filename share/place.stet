@@ -6,6 +6,8 @@ pub type PlaceName = Text
   where not unicode.trim(it).is_empty() and it.char_count() <= 60,
     "Enter a name of up to 60 characters."
 
+pub const max_own_places = 10
+
 pub type Directions = Text where it.char_count() <= 80, "Keep this to 80 characters."
 
 pub table PlaceKind | label: Str {

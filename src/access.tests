@@ -4,6 +4,7 @@ import server/two_worlds
 import ../share/coverage { Outcome, Setting, square_at }
 import ./account { joined, signed_in }
 import ./main { play }
+import ./own_places { add_own }
 import ./people { invited }
 import ./places { add_place, set_outdoors_only, set_place_retired }
 import ./small_town { Town, entering, report, reporting, small_town, tested_town, withdraw_result }
@@ -132,6 +133,7 @@ fn set_up_users(name: Str) -> Customer {
   }
 
   for resident in [copy user, copy leaver] {
+    _ = add_own(resident, "{name}'s home")
     _ = resident.send(entering(resident, [PlaceHours { place_id, indoors: 7 }]))
   }
 

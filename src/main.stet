@@ -17,6 +17,7 @@ import server/saved_state
 import ./access
 import ./account
 import ./outlook
+import ./own_places
 import ./people
 import ./privacy  // so that its claims are proved
 import ./routes
@@ -29,17 +30,36 @@ claim never uses state.State.sealed_week except [access.own_week]
 claim never uses private_rows.read_as except [access.own_week]
 
 // No other query, mutation or job reads a week. Before you add one here, add it to privacy.stet.
-claim never uses access.own_week except [week.mine, week.save, outlook.mine, ticks.set]
+claim never uses access.own_week except [
+  week.mine,
+  week.save,
+  outlook.mine,
+  ticks.set,
+  own_places.list,
+  own_places.add,
+  own_places.rename,
+  own_places.delete,
+]
 
 // Any code may call what's listed above, so these keep other files from getting a week that way.
 claim never uses week.mine except [week.add_routes]
 claim never uses week.save except [week.add_routes]
 claim never uses outlook.mine except [outlook.add_routes]
 claim never uses ticks.set except [ticks.add_routes]
+claim never uses own_places.list except [own_places.add_routes]
+claim never uses own_places.add except [own_places.add_routes]
+claim never uses own_places.rename except [own_places.add_routes]
+claim never uses own_places.delete except [own_places.add_routes]
 
 // `State.rules` would let any mutation overwrite its own caller's week. Each of these claims which
 // part of it changes.
-claim never uses state.State.put_week except [week.save, ticks.set]
+claim never uses state.State.put_week except [
+  week.save,
+  ticks.set,
+  own_places.add,
+  own_places.rename,
+  own_places.delete,
+]
 
 // An account comes from an invitation, or from the settings. account.join is proved to refuse.
 claim never uses password_reset.invite except [people.Invitation.save]

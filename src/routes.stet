@@ -8,6 +8,7 @@ import ./places
 import ./grid
 import ./moderation
 import ./outlook
+import ./own_places
 import ./people
 import ./reports
 import ./reset
@@ -29,6 +30,7 @@ pub fn add(edit router: backend.Router) {
   grid.add_routes(edit router)
   moderation.add_routes(edit router)
   outlook.add_routes(edit router)
+  own_places.add_routes(edit router)
   places.add_routes(edit router)
   people.add_routes(edit router)
   reports.add_routes(edit router)

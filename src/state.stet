@@ -7,7 +7,7 @@ import server/saved_state
 import server/store
 import ../share/coverage { Spot, Square }
 import ../share/hours { Hours, SpotHours, whole_week }
-import ../share/place { PlaceDetails }
+import ../share/place { PlaceDetails, PlaceName, max_own_places }
 import ../share/test_call { TestCall, has_begun }
 import ./naming
 import ./roles { Role }
@@ -56,11 +56,15 @@ pub fn SquareKey.square(self) -> Square {
   Square { spot, carrier_id: @carrier_id }
 }
 
+pub data OwnPlace { name: PlaceName, is_outdoors_only: Bool }
+
 // All that's private to one resident.
 pub data Week {
   hours: Map<Spot, SpotHours> = Map(),
   unticked: Set<Text> = Set(),  // Carriers' ids. Any other is ticked, so a new one begins that way.
-} where total_of(hours) <= whole_week
+  places: Map<Text, OwnPlace> = Map(),  // by id, in the order that they were added
+  places_added: Size = 0,  // This counts deleted ones too, so that their ids aren't used again.
+} where total_of(hours) <= whole_week and places.size <= max_own_places
 
 pub fn total_of(hours: Map<Spot, SpotHours>) -> Hours {
   Hours.units(hours.values().sum(it => it.units))
