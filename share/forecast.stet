@@ -99,7 +99,13 @@ spec fn could_lose(week: Forecast, lost: Hours) -> Bool {
 }
 
 // A person's hours at one spot. `statuses` has that spot's status for each carrier.
-pub data Stay { key spot: Spot, place_name: Text, hours: SpotHours, statuses: List<CarrierStatus> }
+pub data Stay {
+  key spot: Spot,
+  place_name: Text,
+  is_own: Bool,
+  hours: SpotHours,
+  statuses: List<CarrierStatus>,
+}
 
 pub Stay is fields.Fields
 

@@ -32,6 +32,7 @@ fn stay_at(place_name: Str, hours: SpotHours, statuses: [Status]) -> Stay {
   Stay {
     spot: Spot { place_id: place_name, setting: :indoors },
     place_name,
+    is_own: false,
     hours,
     statuses: statuses.map(status => CarrierStatus { carrier_id: "", carrier_name: "", status }),
   }

@@ -4,8 +4,9 @@ import calls
 import unicode
 import server/backend { Staff, User }
 import server/private_rows
-import ../share/coverage { Square, Tally, tally_of }
-import ./facts { is_listed_carrier, is_tally_of }
+import ../share/coverage { Setting, Spot, Square, Tally, tally_of }
+import ./facts { is_listed_carrier, is_spot_for, is_tally_of }
+import ./naming
 import ./state { Carrier, Place, Report, SquareKey, State, Week }
 
 // ## The town
@@ -134,4 +135,54 @@ pub fn own_week(db: State, user: User) -> Week {
 
   stored = db.sealed_week(user.id) else return Week {}
   stored.read(private_rows.read_as(user.id)) else Week {}
+}
+
+// These are in the order that they were added, and in the same form as the town's.
+pub fn own_places(week: Week) -> List<(Text, Place)> {
+  claim every (id, place) in result {
+    week.places.get(id) is some(own) and identical(place, Place { details: own.details() })
+  }
+
+  claim every id, _ in week.places {
+    any row in result { row.0 == id }
+  }
+
+  claim result.all_distinct(row => row.0)
+
+  week.places.map((id, own) => (copy id, Place { details: own.details() }))
+}
+
+// The town's listed places and the week's own, in order of name.
+pub fn places_for(db: State, week: Week) -> List<(Text, Place)> {
+  claim every (place_id, place) in result {
+    every setting: Setting {
+      place.details.has(setting) == is_spot_for(db, week, Spot { place_id, setting })
+    }
+  }
+
+  claim every spot: Spot {
+    if is_spot_for(db, week, spot) {
+      any row in result { row.0 == spot.place_id }
+    }
+  }
+
+  claim result.all_distinct(row => row.0)
+
+  if week.places.any((id, _) => db.places.has(id)) { panic("no town place's id has a dash") }
+  (listed_places(db) + own_places(week)).sorted_by(((id, place)) => {
+    name = place.details.name
+    if week.places.has(id) { key_after_twins(db, name) } else { unicode.name_key(name) }
+  })
+}
+
+// A town place comes before a resident's of the same name, even if they're spaced differently.
+fn key_after_twins(db: State, name: Str) -> Text {
+  twins = db.places.all_with_key(it => it.name_key, naming.key(name)).values()
+  var last = unicode.name_key(name)
+  for twin in twins {
+    key = unicode.name_key(twin.details.name)
+    if not twin.is_retired and key > last { last = key }
+  }
+
+  last
 }

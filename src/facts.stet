@@ -68,6 +68,12 @@ pub spec fn week_of(db: State, user_id: Text) -> Week {
   stored.read(private_rows.read_as(user_id)) else Week {}
 }
 
+// The spot is at one of the week's own places, or the town lists it.
+pub spec fn is_spot_for(db: State, week: Week, spot: Spot) -> Bool {
+  own = week.places.get(spot.place_id) else return is_listed_spot(db, spot)
+  not (spot.setting is :indoors and own.is_outdoors_only)
+}
+
 pub spec fn is_compared(db: State, week: Week, carrier_id: Text) -> Bool {
   is_listed_carrier(db, carrier_id) and not week.unticked.has(carrier_id)
 }
@@ -79,14 +85,14 @@ pub spec fn is_untested(db: State, week: Week, spot: Spot) -> Bool {
   }
 }
 
-// The week's hours at listed spots, in hundredths.
-pub spec fn listed_time(db: State, week: Week) -> Int {
-  week.hours.entry_list().filter(it => is_listed_spot(db, it.key)).sum(it => it.value.units)
+// The week's hours at spots that are listed or its own, in hundredths.
+pub spec fn counted_time(db: State, week: Week) -> Int {
+  week.hours.entry_list().filter(it => is_spot_for(db, week, it.key)).sum(it => it.value.units)
 }
 
 // The part of those at which the carrier has this status.
 pub spec fn time_with(db: State, week: Week, carrier_id: Text, status: Status) -> Int {
-  week.hours.entry_list().filter(it => is_listed_spot(db, it.key)).sum(it => {
+  week.hours.entry_list().filter(it => is_spot_for(db, week, it.key)).sum(it => {
     if status_of(db, Square { spot: it.key, carrier_id }) == status { it.value.units } else { 0 }
   })
 }

@@ -10,7 +10,7 @@ import ../share/hours { Hours }
 import ../share/place { PlaceDetails }
 import ./access
 import ./facts {
-  is_compared, is_listed_carrier, is_listed_spot, is_untested, listed_time, status_of, time_with,
+  is_compared, is_listed_carrier, is_spot_for, is_untested, counted_time, status_of, time_with,
   week_of,
 }
 import ./state { Carrier, State, Week, total_of }
@@ -52,7 +52,8 @@ export query mine(user: User, db: State) -> Outlook {
   claim succeeds
     and every tick in result.ticks { tick.is_ticked == is_compared(db, saved, tick.carrier_id) }
 
-  // Under each compared carrier, each of my hours at a listed spot is counted once, by its status.
+  // Under each compared carrier, each of my hours at a spot that's listed or my own is counted
+  // once, by its status.
   claim succeeds
     and every carrier in result.carriers { is_forecast_of(db, saved, carrier.id, carrier.forecast) }
   claim succeeds and result.carriers.all_distinct(carrier => carrier.id)
@@ -65,7 +66,7 @@ export query mine(user: User, db: State) -> Outlook {
   claim succeeds and are_in_order(result.carriers)
 
   // The rest of my hours are said to be left out.
-  claim succeeds and result.counted.units == listed_time(db, saved)
+  claim succeeds and result.counted.units == counted_time(db, saved)
   claim succeeds
     and result.counted.units + result.left_out.units == saved.hours.values().sum(it => it.units)
 
@@ -76,7 +77,7 @@ export query mine(user: User, db: State) -> Outlook {
     }
 
   claim succeeds and every spot, hours in saved.hours {
-    if is_listed_spot(db, spot) and is_untested(db, saved, spot) {
+    if is_spot_for(db, saved, spot) and is_untested(db, saved, spot) {
       result.to_test is some(chosen) and hours <= chosen.hours
     }
   }
@@ -85,7 +86,7 @@ export query mine(user: User, db: State) -> Outlook {
   carriers = listed.filter(((id, _)) => not week.unticked.has(id))
   stays = stays_in(db, week, carriers)
   counted = Hours.units(stays.sum(stay => stay.hours.units))
-  proof stays_are_the_listed_hours(db, week, stays)
+  proof stays_are_the_counted_hours(db, week, stays)
   prove every i, (id, _) in carriers {
     every status: Status {
       time_under(stays, i, status) == time_with(db, week, id, status)
@@ -144,14 +145,16 @@ spec fn are_in_order(carriers: [CarrierOutlook]) -> Bool {
   }
 }
 
-// Each listed spot of the week comes just once, with its own hours.
+// Each spot of the week that's listed or its own comes just once, with its hours, and says which.
 spec fn are_stays_of(db: State, week: Week, stays: [Stay]) -> Bool {
   stays.all_distinct(stay => stay.spot)
     and (every stay in stays {
-      is_listed_spot(db, stay.spot) and week.hours.get(stay.spot) == stay.hours
+      is_spot_for(db, week, stay.spot)
+        and week.hours.get(stay.spot) == stay.hours
+        and stay.is_own == week.places.has(stay.spot.place_id)
     })
     and every spot, _ in week.hours {
-      if is_listed_spot(db, spot) {
+      if is_spot_for(db, week, spot) {
         any stay in stays { stay.spot == spot }
       }
     }
@@ -162,7 +165,7 @@ fn stays_in(db: State, week: Week, carriers: [(Text, Carrier)]) -> List<Stay> {
   claim are_stays_of(db, week, result)
   claim every stay in result { are_statuses_at(db, stay.spot, carriers, stay.statuses) }
 
-  places = access.listed_places(db)
+  places = access.places_for(db, week)
   var stays = List<Stay>()
   for done, (id, place) in places {
     invariant stays.all_distinct(stay => stay.spot)
@@ -190,6 +193,7 @@ fn stays_at(
     stay.spot.place_id == place_id
       and place.has(stay.spot.setting)
       and week.hours.get(stay.spot) == stay.hours
+      and stay.is_own == week.places.has(place_id)
   }
 
   claim covers(result, week, place_id, place)
@@ -197,7 +201,13 @@ fn stays_at(
 
   place.spots(place_id).filter_map(spot => {
     hours = try week.hours.get(spot)
-    some(Stay { spot, place_name: place.name, hours, statuses: statuses_at(db, spot, carriers) })
+    some(Stay {
+      spot,
+      place_name: place.name,
+      is_own: week.places.has(place_id),
+      hours,
+      statuses: statuses_at(db, spot, carriers),
+    })
   })
 }
 

@@ -1,10 +1,13 @@
 // These call the server directly, as anyone could.
 import tasks
 import server/scenarios { TestClient, anonymous, kill, start }
+import ../share/coverage { Spot }
 import ./account { joined, signed_in }
 import ./main { play }
+import ./outlook
 import ./places { add_place }
-import ./small_town { small_town }
+import ./small_town { ann_in, entering, small_town, tested_town }
+import ./week { PlaceHours }
 
 with scenarios
 
@@ -103,5 +106,66 @@ test "a screen that's out of date can't undo a rename, or reach a new place by a
     expect ann.send(renaming) fails e and e.kind is :not_found
     expect ann.send(deleting) fails e and e.kind is :not_found
     expect own_names(ann) == ["Home"]
+  })
+}
+
+// ## Hours
+
+// Saves these hours at one place, and leaves the rest of the week as it is.
+pub fn enter_at(resident: TestClient, row: PlaceHours) {
+  others = resident.send(Server.week.mine()).filter(it => it.place_id != row.place_id)
+  _ = resident.send(entering(resident, others + [row]))
+}
+
+test "hours at my places count toward the same 168, and are in doubt until they're tested" {
+  play(() => {
+    ann = ann_in(tested_town())
+    home = add_own(ann, "Home")
+    enter_at(ann, PlaceHours { place_id: home, indoors: 60, outdoors: 67 })
+    expect enter_at(ann, PlaceHours { place_id: home, indoors: 60, outdoors: 67.01 }) fails e
+      and e.message == "That comes to 168.01 hours, and a week has only 168."
+    chart = ann.send(Server.outlook.mine())
+    expect chart.counted == 168 and chart.carriers.all(it => it.forecast.untested == 127)
+    expect chart.to_test?.spot == Spot { place_id: home, setting: :outdoors }
+  })
+}
+
+test "a place of mine that's outdoors only takes no indoor hours" {
+  play(() => {
+    ann = joined("ann")
+    place_id = add_own(ann, "Pasture", is_outdoors_only: true)
+    expect enter_at(ann, PlaceHours { place_id, indoors: 1 }) fails e
+      and e.message == "That place is outdoors only."
+    enter_at(ann, PlaceHours { place_id, indoors: 0, outdoors: 1 })
+  })
+}
+
+test "a deleted place's hours are gone, and an earlier screen can't bring them back" {
+  play(() => {
+    ann = ann_in(tested_town())
+    before = ann.send(Server.outlook.mine())
+    place_id = add_own(ann, "Ranch")
+    enter_at(ann, PlaceHours { place_id, indoors: 60, outdoors: 2 })
+    late_save = entering(ann, [PlaceHours { place_id, indoors: 61 }])
+    delete_own(ann, place_id)
+    _ = add_own(ann, "Ranch")
+    expect ann.send(late_save) fails e and e.code == "changed_elsewhere"
+    expect enter_at(ann, PlaceHours { place_id, indoors: 61 }) fails e and e.kind is :not_found
+    expect ann.send(Server.outlook.mine()) == before
+  })
+}
+
+test "a tie goes to the first by name, and to the town's if the names are the same" {
+  (name, is_mine_first) =
+    each(("Barn", true), ("Yard", false), ("School", false), ("sch ool", false), ("Schoo", true))
+  play(() => {
+    (town, ann) = (small_town(), joined("ann"))
+    _ = ann.send(entering(ann, [
+      PlaceHours { place_id: add_own(ann, name), indoors: 5 },
+      PlaceHours { place_id: town.school, outdoors: 5 },
+    ]))
+    chart = ann.send(Server.outlook.mine())
+    expect chart.stays.map(it => it.is_own) == [is_mine_first, not is_mine_first]
+    expect chart.to_test == chart.stays[0]
   })
 }

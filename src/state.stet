@@ -58,6 +58,10 @@ pub fn SquareKey.square(self) -> Square {
 
 pub data OwnPlace { name: PlaceName, is_outdoors_only: Bool }
 
+pub fn OwnPlace.details(self) -> PlaceDetails {
+  PlaceDetails { name: @name, is_outdoors_only: @is_outdoors_only }
+}
+
 // All that's private to one resident.
 pub data Week {
   hours: Map<Spot, SpotHours> = Map(),

@@ -20,7 +20,8 @@ pub data PlaceHours {
 export query mine(user: User, db: State) -> List<PlaceHours> {
   claim succeeds and shows(db, week_of(db, user.id), result)
 
-  rows_for(access.own_week(db, user), access.places(db))
+  week = access.own_week(db, user)
+  rows_for(week, access.places(db) + access.own_places(week))
 }
 
 export mutation save(
@@ -30,7 +31,7 @@ export mutation save(
 ) -> List<PlaceHours> {
   // `over` gives what was typed, unless the form is out of date.
   claim if change.over(mine(user, old db)) returns typed {
-    succeeds == is_valid(old db, typed)
+    succeeds == is_valid(old db, week_of(old db, user.id), typed)
       and if succeeds { has_just(week_of(db, user.id).hours, typed) }
   } else {
     fails
@@ -42,10 +43,18 @@ export mutation save(
   spec before = week_of(old db, user.id)
   claim identical(before, Week { ..week_of(db, user.id), hours: before.hours })
 
-  (places, saved) = (access.places(db), access.own_week(db, user))
+  saved = access.own_week(db, user)
+  places = access.places(db) + access.own_places(saved)
   rows = change.over(rows_for(saved, places))
-  if not rows.all(row => db.places.has(row.place_id)) {
+  if not rows.all(row => db.places.has(row.place_id) or saved.places.has(row.place_id)) {
     fail calls.not_found("There's no such place.")
+  }
+
+  // A town place may have had an indoor spot when its hours were entered, but an own one never did.
+  if rows.any(
+    row => saved.places.get(row.place_id)?.is_outdoors_only == true and from_typed(row.indoors) > 0
+  ) {
+    fail calls.invalid("That place is outdoors only.")
   }
 
   if has_repeats(rows) { fail calls.invalid("That lists a place twice.") }
@@ -60,9 +69,15 @@ export mutation save(
   rows_for(week, places)
 }
 
-spec fn is_valid(db: State, rows: [PlaceHours]) -> Bool {
+spec fn is_valid(db: State, week: Week, rows: [PlaceHours]) -> Bool {
   rows.all_distinct(row => row.place_id)
-    and (every row in rows { db.places.row(row.place_id) is not none })
+    and (every row in rows {
+      if week.places.get(row.place_id) is some(own) {
+        not own.is_outdoors_only or hundredths(row.indoors) == 0
+      } else {
+        db.places.row(row.place_id) is not none
+      }
+    })
     and typed_time(rows) <= 168 * 100
 }
 
@@ -85,8 +100,9 @@ spec fn has_just(hours: Map<Spot, SpotHours>, rows: [PlaceHours]) -> Bool {
 // A save replaces the whole week, so hours that the form didn't show would be lost.
 spec fn shows(db: State, week: Week, rows: [PlaceHours]) -> Bool {
   (every row in rows { is_row_of(week, row) }) and every spot: Spot {
-    if db.places.row(spot.place_id) is some(place)
-        and (week.hours.has(spot) or not place.is_retired) {
+    if week.places.has(spot.place_id)
+        or (db.places.row(spot.place_id) is some(place)
+          and (week.hours.has(spot) or not place.is_retired)) {
       any row in rows { row.place_id == spot.place_id }
     }
   }

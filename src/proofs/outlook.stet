@@ -44,16 +44,16 @@ spec fn is_rated_at(all: [Forecast], at: Int, standing: Standing) -> Bool {
     and (standing is :beaten) == is_beaten
 }
 
-proof fn stays_are_the_listed_hours(db: State, week: Week, stays: [Stay]) {
+proof fn stays_are_the_counted_hours(db: State, week: Week, stays: [Stay]) {
   require are_stays_of(db, week, stays)
 
   spec shown = stays.map(stay => MapEntry { key: stay.spot, value: stay.hours })
-  spec listed = week.hours.entry_list().filter(it => is_listed_spot(db, it.key))
-  claim is_permutation(shown, listed)
-  claim stays.sum(stay => stay.hours.units) == listed_time(db, week)
+  spec counted = week.hours.entry_list().filter(it => is_spot_for(db, week, it.key))
+  claim is_permutation(shown, counted)
+  claim stays.sum(stay => stay.hours.units) == counted_time(db, week)
 
-  same_members(shown, listed)
-  permutation_sum(shown, listed, it => it.value.units)
+  same_members(shown, counted)
+  permutation_sum(shown, counted, it => it.value.units)
 }
 
 proof fn counts_each_hour_once(
@@ -71,10 +71,10 @@ proof fn counts_each_hour_once(
 
   claim time_under(stays, column, status) == time_with(db, week, carrier_id, status)
 
-  stays_are_the_listed_hours(db, week, stays)
+  stays_are_the_counted_hours(db, week, stays)
   permutation_sum(
     stays.map(stay => MapEntry { key: stay.spot, value: stay.hours }),
-    week.hours.entry_list().filter(it => is_listed_spot(db, it.key)),
+    week.hours.entry_list().filter(it => is_spot_for(db, week, it.key)),
     it => if status_of(db, Square { spot: it.key, carrier_id }) == status {
       it.value.units
     } else {
