@@ -5,7 +5,7 @@ import unicode
 import server/backend { Staff, User }
 import server/private_rows
 import ../share/coverage { Setting, Spot, Square, Tally, tally_of }
-import ./facts { is_listed_carrier, is_spot_for, is_tally_of }
+import ./facts { is_listed_carrier, is_spot_for, is_tally_of, status_for }
 import ./naming
 import ./state { Carrier, Place, Report, SquareKey, State, Week }
 
@@ -106,8 +106,12 @@ fn rows_in(db: State, square: Square) -> List<((SquareKey, Text), Report)> {
   rows
 }
 
-pub fn own_report(db: State, user: User, square: Square) -> Report? {
-  db.reports.get((SquareKey(square), user.id))
+// `week` is the user's own.
+pub fn own_report(db: State, user: User, week: Week, square: Square) -> Report? {
+  own = week.places.get(square.spot.place_id)
+    else return db.reports.get((SquareKey(square), user.id))
+
+  own.results.get((square.spot.setting, square.carrier_id))
 }
 
 // These come without names, since where someone tests hints at where they spend the week.
@@ -135,6 +139,16 @@ pub fn own_week(db: State, user: User) -> Week {
 
   stored = db.sealed_week(user.id) else return Week {}
   stored.read(private_rows.read_as(user.id)) else Week {}
+}
+
+// At the week's own spots this counts its owner's result, and elsewhere everyone's.
+pub fn tally_for(db: State, week: Week, square: Square) -> Tally {
+  claim result.status() == status_for(db, week, square)
+  claim if not week.places.has(square.spot.place_id) { is_tally_of(db, square, result) }
+
+  own = week.places.get(square.spot.place_id) else return tally(db, square)
+  report = own.results.get((square.spot.setting, square.carrier_id)) else return Tally {}
+  tally_of([report.call.outcome])
 }
 
 // These are in the order that they were added, and in the same form as the town's.

@@ -78,10 +78,27 @@ pub spec fn is_compared(db: State, week: Week, carrier_id: Text) -> Bool {
   is_listed_carrier(db, carrier_id) and not week.unticked.has(carrier_id)
 }
 
+pub spec fn is_square_for(db: State, week: Week, square: Square) -> Bool {
+  is_spot_for(db, week, square.spot) and is_listed_carrier(db, square.carrier_id)
+}
+
+pub spec fn own_result(week: Week, square: Square) -> Report? {
+  own = try week.places.get(square.spot.place_id)
+  own.results.get((square.spot.setting, square.carrier_id))
+}
+
+// At the week's own spots, its owner is the only tester.
+pub spec fn status_for(db: State, week: Week, square: Square) -> Status {
+  if not week.places.has(square.spot.place_id) { return status_of(db, square) }
+  report = own_result(week, square) else return :untested
+  if report.call.outcome is :worked { :working } else { :failing }
+}
+
 // One compared carrier without a result is enough.
 pub spec fn is_untested(db: State, week: Week, spot: Spot) -> Bool {
   any carrier_id: Text {
-    is_compared(db, week, carrier_id) and status_of(db, Square { spot, carrier_id }) is :untested
+    is_compared(db, week, carrier_id)
+      and status_for(db, week, Square { spot, carrier_id }) is :untested
   }
 }
 
@@ -93,6 +110,10 @@ pub spec fn counted_time(db: State, week: Week) -> Int {
 // The part of those at which the carrier has this status.
 pub spec fn time_with(db: State, week: Week, carrier_id: Text, status: Status) -> Int {
   week.hours.entry_list().filter(it => is_spot_for(db, week, it.key)).sum(it => {
-    if status_of(db, Square { spot: it.key, carrier_id }) == status { it.value.units } else { 0 }
+    if status_for(db, week, Square { spot: it.key, carrier_id }) == status {
+      it.value.units
+    } else {
+      0
+    }
   })
 }

@@ -20,6 +20,7 @@ import ./outlook
 import ./own_places
 import ./people
 import ./privacy  // so that its claims are proved
+import ./reports
 import ./routes
 import ./state { database }
 import ./ticks
@@ -35,6 +36,9 @@ claim never uses access.own_week except [
   week.save,
   outlook.mine,
   ticks.set,
+  reports.in_square,
+  reports.send,
+  reports.withdraw,
   own_places.list,
   own_places.add,
   own_places.rename,
@@ -46,6 +50,9 @@ claim never uses week.mine except [week.add_routes]
 claim never uses week.save except [week.add_routes]
 claim never uses outlook.mine except [outlook.add_routes]
 claim never uses ticks.set except [ticks.add_routes]
+claim never uses reports.in_square except [reports.add_routes]
+claim never uses reports.send except [reports.add_routes]
+claim never uses reports.withdraw except [reports.add_routes]
 claim never uses own_places.list except [own_places.add_routes]
 claim never uses own_places.add except [own_places.add_routes]
 claim never uses own_places.rename except [own_places.add_routes]
@@ -56,6 +63,8 @@ claim never uses own_places.delete except [own_places.add_routes]
 claim never uses state.State.put_week except [
   week.save,
   ticks.set,
+  reports.send,
+  reports.withdraw,
   own_places.add,
   own_places.rename,
   own_places.delete,

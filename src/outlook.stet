@@ -10,7 +10,7 @@ import ../share/hours { Hours }
 import ../share/place { PlaceDetails }
 import ./access
 import ./facts {
-  is_compared, is_listed_carrier, is_spot_for, is_untested, counted_time, status_of, time_with,
+  is_compared, is_listed_carrier, is_spot_for, is_untested, counted_time, status_for, time_with,
   week_of,
 }
 import ./state { Carrier, State, Week, total_of }
@@ -33,7 +33,8 @@ export query mine(user: User, db: State) -> Outlook {
   claim succeeds and are_stays_of(db, saved, result.stays)
   claim succeeds and every stay in result.stays {
     every entry in stay.statuses {
-      entry.status == status_of(db, Square { spot: stay.spot, carrier_id: entry.carrier_id })
+      entry.status
+        == status_for(db, saved, Square { spot: stay.spot, carrier_id: entry.carrier_id })
     }
   }
 
@@ -163,7 +164,9 @@ spec fn are_stays_of(db: State, week: Week, stays: [Stay]) -> Bool {
 // Each stay's statuses are in the order of `carriers`.
 fn stays_in(db: State, week: Week, carriers: [(Text, Carrier)]) -> List<Stay> {
   claim are_stays_of(db, week, result)
-  claim every stay in result { are_statuses_at(db, stay.spot, carriers, stay.statuses) }
+  claim every stay in result {
+    are_statuses_at(db, week, stay.spot, carriers, stay.statuses)
+  }
 
   places = access.places_for(db, week)
   var stays = List<Stay>()
@@ -197,7 +200,9 @@ fn stays_at(
   }
 
   claim covers(result, week, place_id, place)
-  claim every stay in result { are_statuses_at(db, stay.spot, carriers, stay.statuses) }
+  claim every stay in result {
+    are_statuses_at(db, week, stay.spot, carriers, stay.statuses)
+  }
 
   place.spots(place_id).filter_map(spot => {
     hours = try week.hours.get(spot)
@@ -206,18 +211,23 @@ fn stays_at(
       place_name: place.name,
       is_own: week.places.has(place_id),
       hours,
-      statuses: statuses_at(db, spot, carriers),
+      statuses: statuses_at(db, week, spot, carriers),
     })
   })
 }
 
-fn statuses_at(db: State, spot: Spot, carriers: [(Text, Carrier)]) -> List<CarrierStatus> {
-  claim are_statuses_at(db, spot, carriers, result)
+fn statuses_at(
+  db: State,
+  week: Week,
+  spot: Spot,
+  carriers: [(Text, Carrier)],
+) -> List<CarrierStatus> {
+  claim are_statuses_at(db, week, spot, carriers, result)
 
   carriers.map(((carrier_id, carrier)) => CarrierStatus {
     carrier_id,
     carrier_name: carrier.name,
-    status: access.tally(db, Square { spot, carrier_id }).status(),
+    status: access.tally_for(db, week, Square { spot, carrier_id }).status(),
   })
 }
 

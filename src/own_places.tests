@@ -1,12 +1,18 @@
 // These call the server directly, as anyone could.
 import tasks
 import server/scenarios { TestClient, anonymous, kill, start }
-import ../share/coverage { Spot }
+import ../share/coverage { Spot, Square, Status, square_at }
 import ./account { joined, signed_in }
+import ./carriers { set_carrier_retired }
+import ./grid
 import ./main { play }
+import ./moderation
 import ./outlook
 import ./places { add_place }
-import ./small_town { ann_in, entering, small_town, tested_town }
+import ./reports
+import ./small_town {
+  ann_in, entering, report, reporting, small_town, tested_town, withdraw_result,
+}
 import ./week { PlaceHours }
 
 with scenarios
@@ -167,5 +173,80 @@ test "a tie goes to the first by name, and to the town's if the names are the sa
     chart = ann.send(Server.outlook.mine())
     expect chart.stays.map(it => it.is_own) == [is_mine_first, not is_mine_first]
     expect chart.to_test == chart.stays[0]
+  })
+}
+
+// ## Results
+
+fn status_in(resident: TestClient, square: Square) -> Status {
+  resident.send(Server.reports.in_square(square)).tally.status()
+}
+
+test "my latest result at my own spot counts there alone, and never reaches the grid or Reports" {
+  play(() => {
+    (town, ann) = (tested_town(), joined("ann"))
+    (grid_before, reports_before) =
+      (ann.send(Server.grid.current()), town.admin.send(Server.moderation.reports()))
+    (home, barn) = (add_own(ann, "Home"), add_own(ann, "Barn"))
+    square = square_at(home, :indoors, town.summit)
+    report(ann, square, :worked, "2027-02-20")
+    report(ann, square, :failed, "2027-02-20")
+    rename_own(ann, home, "Ranch")
+    kill()
+    start([])
+    expect status_in(ann, square) is :failing
+    expect status_in(ann, square_at(home, :outdoors, town.summit)) is :untested
+    expect status_in(ann, square_at(home, :indoors, town.prairie)) is :untested
+    expect status_in(ann, square_at(barn, :indoors, town.summit)) is :untested
+    expect ann.send(Server.grid.current()) == grid_before
+    expect town.admin.send(Server.moderation.reports()) == reports_before
+
+    withdraw_result(ann, square)
+    expect status_in(ann, square) is :untested
+  })
+}
+
+test "a result at my own spot follows the rules on days, spots and carriers" {
+  play(() => {
+    (town, ann) = (small_town(), joined("ann"))
+    pasture = add_own(ann, "Pasture", is_outdoors_only: true)
+    square = square_at(pasture, :outdoors, town.summit)
+    late_report = reporting(ann, square, :worked)
+    expect report(ann, square, :worked, "2026-02-28") fails e and e.message.contains("a year ago")
+    report(ann, square, :failed, "2027-02-28")
+    expect report(ann, square, :worked, "2027-02-21") fails e and e.message.contains("your latest")
+    expect report(ann, square, :worked, "2027-03-03") fails e and e.message.contains("come yet")
+    expect ann.send(late_report) fails e and e.code == "changed_elsewhere"
+    expect report(ann, square_at(pasture, :indoors, town.summit), :worked) fails e
+      and e.message == "That spot is no longer listed."
+
+    sending = reporting(ann, square, :worked)
+    set_carrier_retired(town.admin, town.summit, true)
+    expect ann.send(sending) fails e and e.message == "That carrier is no longer listed."
+    set_carrier_retired(town.admin, town.summit, false)
+    expect status_in(ann, square) is :failing
+  })
+}
+
+test "a report, a save and a deletion that race leave nothing of the place" {
+  first = each(0..3)
+  play(() => {
+    town = tested_town()
+    ann = ann_in(town)
+    before = ann.send(Server.outlook.mine())
+    place_id = add_own(ann, "Ranch")
+    sending = reporting(ann, square_at(place_id, :indoors, town.summit), :worked)
+    rows = ann.send(Server.week.mine()).filter(it => it.place_id != place_id)
+    saving = entering(ann, rows + [PlaceHours { place_id, indoors: 9 }])
+    deleting = Server.own_places.delete(Seen.of(find_own(ann, place_id)))
+    _ = tasks.map_index(3, i => match (first + i) % 3 {
+      0 => ann.post_call(sending)
+      1 => ann.post_call(saving)
+      else => ann.post_call(deleting)
+    })
+
+    expect own_names(ann).is_empty() and ann.send(Server.outlook.mine()) == before
+    expect town.admin.send(Server.moderation.reports()).all(it => it.tester != "ann")
+    expect status_in(ann, square_at(add_own(ann, "Ranch"), :indoors, town.summit)) is :untested
   })
 }

@@ -1,18 +1,21 @@
-// Reporting a test call, and reading the reports in one square of the grid.
+// Reporting a test call, and reading the reports in one square. That's on the grid, or at one of
+// the caller's own places, where the same rules apply and nobody else sees anything.
 import calls { Seen }
 import time
 import server/backend { Tx, User }
+import server/private_rows { Private }
 import ../share/coverage { Square, Tally }
 import ../share/test_call { TestCall, has_begun }
 import ./access
-import ./facts { is_listed_square, is_tally_of, key_of, result_of }
-import ./state { Report, SquareKey, State }
+import ./facts { is_square_for, is_tally_of, key_of, own_result, result_of, status_for, week_of }
+import ./state { Report, SquareKey, State, Week }
 
 // `sent_at` tells apart two reports that say the same thing.
 pub data OwnReport { call: TestCall, sent_at: Moment }
 
 pub data SquareReports {
   place_name: Text,
+  is_own: Bool,  // The place is the caller's own.
   carrier_name: Text,
   tally: Tally,
   mine: OwnReport?,
@@ -22,17 +25,23 @@ pub data SquareReports {
 const max_age_in_days = 365
 
 export query in_square(user: User, db: State, square: Square) -> SquareReports {
-  claim succeeds == is_listed_square(db, square)
-  claim if succeeds { is_tally_of(db, square, result.tally) }
+  spec saved = week_of(db, user.id)
+  claim succeeds == is_square_for(db, saved, square)
+  claim if succeeds { result.is_own == saved.places.has(square.spot.place_id) }
+  claim if succeeds { result.tally.status() == status_for(db, saved, square) }
+  claim if succeeds and not result.is_own { is_tally_of(db, square, result.tally) }
   claim if succeeds { result.mine == shown_to(db, square, user.id) }
 
-  check_is_listed(db, square)
+  week = access.own_week(db, user)
+  check_is_listed(db, week, square)
+  own = week.places.get(square.spot.place_id)
   others = access.neighbors_reports(db, user, square)
   SquareReports {
-    place_name: access.place(db, square.spot.place_id).details.name,
+    place_name: own?.name else access.place(db, square.spot.place_id).details.name,
+    is_own: own is not none,
     carrier_name: access.carrier(db, square.carrier_id).name,
-    tally: access.tally(db, square),
-    mine: own_report(db, user, square),
+    tally: access.tally_for(db, week, square),
+    mine: own_report(db, user, week, square),
     others: others.sorted_by(it => (it.call.day, it.sent_at)).reversed().map(it => it.call),
   }
 }
@@ -49,24 +58,25 @@ export mutation send(
 ) {
   spec last = shown_to(old db, square, user.id)
   claim succeeds
-    == (is_listed_square(old db, square)
+    == (is_square_for(old db, week_of(old db, user.id), square)
       and is_in_last_year(call.day, tx.now)
       and replaces.value == last
       and (if last is some(replaced) { replaced.call.day <= call.day }))
   claim if succeeds {
-    result_of(db, square, user.id) == Report { call, sent_at: tx.now }
+    latest_of(db, square, user.id) == Report { call, sent_at: tx.now }
   }
 
-  claim db.reports.differs_only_at((old db).reports, (key_of(square), user.id))
+  claim changes_one_result(old db, db, square, user.id)
 
   // The harm: a square is never shown as working where my latest call has just failed.
   claim if succeeds and call.outcome is :failed {
-    facts.status_of(db, square) is :failing | :disputed
+    status_for(db, week_of(db, user.id), square) is :failing | :disputed
   }
 
-  check_is_listed(db, square)
+  week = access.own_week(db, user)
+  check_is_listed(db, week, square)
   check_day(call.day, tx.now)
-  mine = own_report(db, user, square)
+  mine = own_report(db, user, week, square)
   replaces.check_unchanged(mine, message: changed_elsewhere)
   if mine is some(earlier) and call.day < earlier.call.day {
     fail calls.invalid(
@@ -75,25 +85,74 @@ export mutation send(
     )
   }
 
-  db.reports.put((SquareKey(square), user.id), Report { call, sent_at: tx.now })
+  report = Report { call, sent_at: tx.now }
+  if week.places.has(square.spot.place_id) {
+    db.put_week(user.id, Private(user.id, with_result(week, square, report)))
+  } else {
+    db.reports.put((SquareKey(square), user.id), report)
+  }
 }
 
 export mutation withdraw(user: User, edit db: State, square: Square, seen: Seen<OwnReport?>) {
   spec last = shown_to(old db, square, user.id)
   claim succeeds == (last is none or seen.value == last)
-  claim if succeeds { result_of(db, square, user.id) is none }
-  claim db.reports.differs_only_at((old db).reports, (key_of(square), user.id))
+  claim if succeeds { latest_of(db, square, user.id) is none }
+  claim changes_one_result(old db, db, square, user.id)
 
-  mine = own_report(db, user, square)
+  week = access.own_week(db, user)
+  mine = own_report(db, user, week, square)
   if mine is none { return }
   seen.check_unchanged(mine, message: changed_elsewhere)
-  db.reports.remove((SquareKey(square), user.id))
+  if week.places.has(square.spot.place_id) {
+    db.put_week(user.id, Private(user.id, with_result(week, square, none)))
+  } else {
+    db.reports.remove((SquareKey(square), user.id))
+  }
+}
+
+// The square is at one of the week's own places.
+fn with_result(take week: Week, square: Square, report: Report?) -> Week {
+  var own = week.places.get(square.spot.place_id) else panic("the caller found this place")
+  key = (square.spot.setting, copy square.carrier_id)
+  if report is some(latest) { own.results[key] = latest } else { _ = own.results.swap_remove(key) }
+  var changed = week
+  changed.places[square.spot.place_id] = own
+  changed
 }
 
 const changed_elsewhere = "Your result here has changed since you saw it. Check it, and try again."
 
+spec fn latest_of(db: State, square: Square, tester_id: Text) -> Report? {
+  week = week_of(db, tester_id)
+  if week.places.has(square.spot.place_id) {
+    own_result(week, square)
+  } else {
+    result_of(db, square, tester_id)
+  }
+}
+
+// A result at the tester's own place leaves the grid alone, and any other leaves their week alone.
+spec fn changes_one_result(before: State, after: State, square: Square, tester_id: Text) -> Bool {
+  (was, week) = (week_of(before, tester_id), week_of(after, tester_id))
+  if not was.places.has(square.spot.place_id) {
+    return identical(week, was)
+      and after.reports.differs_only_at(before.reports, (key_of(square), tester_id))
+  }
+
+  identical(after.reports, before.reports)
+    and identical(week.hours, was.hours)
+    and identical(week.unticked, was.unticked)
+    and (every id: Text {
+      week.places.get(id)?.name == was.places.get(id)?.name
+        and week.places.get(id)?.is_outdoors_only == was.places.get(id)?.is_outdoors_only
+    })
+    and every other: Square {
+      other == square or own_result(week, other) == own_result(was, other)
+    }
+}
+
 spec fn shown_to(db: State, square: Square, tester_id: Text) -> OwnReport? {
-  saved = try result_of(db, square, tester_id)
+  saved = try latest_of(db, square, tester_id)
   OwnReport { call: saved.call, sent_at: saved.sent_at }
 }
 
@@ -103,13 +162,16 @@ spec fn is_in_last_year(day: time.Date, now: Moment) -> Bool {
   time.date(now).day_number() - 365 <= day.day_number() <= last_day_begun
 }
 
-fn own_report(db: State, user: User, square: Square) -> OwnReport? {
-  Report { call, sent_at } = try access.own_report(db, user, square)
+fn own_report(db: State, user: User, week: Week, square: Square) -> OwnReport? {
+  Report { call, sent_at } = try access.own_report(db, user, week, square)
   OwnReport { call, sent_at }
 }
 
-fn check_is_listed(db: State, square: Square) {
-  if not db.lists_spot(square.spot) { fail calls.not_found("That spot is no longer listed.") }
+// Another's own place gets the same refusal as one that's deleted, or never existed.
+fn check_is_listed(db: State, week: Week, square: Square) {
+  spot = square.spot
+  is_listed = week.places.get(spot.place_id)?.details().has(spot.setting) else db.lists_spot(spot)
+  if not is_listed { fail calls.not_found("That spot is no longer listed.") }
   if not db.lists_carrier(square.carrier_id) {
     fail calls.not_found("That carrier is no longer listed.")
   }

@@ -5,7 +5,7 @@ import server/members
 import server/private_rows { Private }
 import server/saved_state
 import server/store
-import ../share/coverage { Spot, Square }
+import ../share/coverage { Setting, Spot, Square }
 import ../share/hours { Hours, SpotHours, whole_week }
 import ../share/place { PlaceDetails, PlaceName, max_own_places }
 import ../share/test_call { TestCall, has_begun }
@@ -56,7 +56,12 @@ pub fn SquareKey.square(self) -> Square {
   Square { spot, carrier_id: @carrier_id }
 }
 
-pub data OwnPlace { name: PlaceName, is_outdoors_only: Bool }
+// Its results are kept inside it, and so can't reach the grid, or outlast it.
+pub data OwnPlace {
+  name: PlaceName,
+  is_outdoors_only: Bool,
+  results: Map<(Setting, Text), Report> = Map(),  // The text is a carrier's id.
+}
 
 pub fn OwnPlace.details(self) -> PlaceDetails {
   PlaceDetails { name: @name, is_outdoors_only: @is_outdoors_only }

@@ -12,13 +12,14 @@ spec fn covers(stays: [Stay], week: Week, place_id: Str, place: PlaceDetails) ->
 
 spec fn are_statuses_at(
   db: State,
+  week: Week,
   spot: Spot,
   carriers: [(Text, Carrier)],
   statuses: [CarrierStatus],
 ) -> Bool {
   statuses.size == carriers.size and every i, entry in statuses {
     entry.carrier_id == carriers[i].0
-      and entry.status == status_of(db, Square { spot, carrier_id: entry.carrier_id })
+      and entry.status == status_for(db, week, Square { spot, carrier_id: entry.carrier_id })
   }
 }
 
@@ -66,7 +67,8 @@ proof fn counts_each_hour_once(
 ) {
   require are_stays_of(db, week, stays)
   require every stay in stays {
-    stay.statuses.get(column)?.status == status_of(db, Square { spot: stay.spot, carrier_id })
+    stay.statuses.get(column)?.status
+      == status_for(db, week, Square { spot: stay.spot, carrier_id })
   }
 
   claim time_under(stays, column, status) == time_with(db, week, carrier_id, status)
@@ -75,7 +77,7 @@ proof fn counts_each_hour_once(
   permutation_sum(
     stays.map(stay => MapEntry { key: stay.spot, value: stay.hours }),
     week.hours.entry_list().filter(it => is_spot_for(db, week, it.key)),
-    it => if status_of(db, Square { spot: it.key, carrier_id }) == status {
+    it => if status_for(db, week, Square { spot: it.key, carrier_id }) == status {
       it.value.units
     } else {
       0
