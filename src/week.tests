@@ -67,7 +67,7 @@ test "a save from a screen that's out of date doesn't overwrite a newer one" {
 test "a resident enters their hours, sees them add up, and is told of mistakes" with test_tabs {
   play(() => {
     tab = joined("ann").open_tab("/week")
-    expect tab.is_visible("You can enter your hours once a moderator has listed the town's places.")
+    expect tab.is_visible("You can enter hours here once a moderator has listed the town's places.")
     _ = small_town()
     tab.reload()
     expect tab.is_visible("0 of 168 hours") and not tab.is_visible("Field indoors")

@@ -16,3 +16,5 @@ small { display: block; color: var(--muted-foreground); overflow-wrap: anywhere 
 @media (width < 40rem) {
   .kind { display: none }
 }
+
+.only-you { font-family: var(--font-sans); vertical-align: middle; white-space: nowrap }

@@ -12,6 +12,16 @@ pub view PlaceLabel(details: PlaceDetails) {
   </div>
 }
 
+// This goes beside a resident's own place, wherever it's shown.
+pub view OnlyYou() {
+  <span class="badge only-you"><Icon name={icons.lock}/>"Only you"</span>
+}
+
+// The same mark, for where there's only text. A town place may have the same name.
+pub fn marked(label: Str, is_own: Bool) -> Text {
+  if is_own { "{label} (Only you)" } else { label }
+}
+
 view KindIcon(kind: PlaceKind) {
   live name = match kind {
     :community => icons.landmark

@@ -1,4 +1,5 @@
 // Where a resident enters the hours that they spend at each place.
+import browser
 import editing { Draft }
 import form_state
 import icons { Icon }
@@ -6,14 +7,18 @@ import router
 import widgets/toasts
 import ../../share/coverage { Setting }
 import ../../share/hours { Hours, TypedHours, from_typed, hours_text, whole_week }
+import ../../share/place { max_own_places }
+import ../../src/own_places { OwnPlace }
 import ../../src/places { Place }
 import ../../src/week { PlaceHours }
 import ./layout { Layout }
-import ./place_label { PlaceLabel }
+import ./own_place_controls { NewOwnPlaceDialog, OwnPlaceLabel, RenameOwnPlaceDialog }
+import ./place_label { PlaceLabel, marked }
 
 view WeekScreen() at "/week" in Layout {
   live saved = await Server.week.mine()
   live all_places = await Server.places.list()
+  live all_own = await Server.own_places.list()
 
   <title>"My week"</title>
   <div class="week stack">
@@ -21,26 +26,71 @@ view WeekScreen() at "/week" in Layout {
       <h1>"Where do you spend the week?"</h1>
       <p>"Enter your hours in a typical week. Rough guesses are fine, and a blank means none."</p>
     </hgroup>
-    <p class="alert"><Icon name={icons.lock}/>"Only you can see your hours. Moderators can't."</p>
-    if @saved.is_empty() {
-      <p class="empty">"You can enter your hours once a moderator has listed the town's places."</p>
-    } else {
-      <WeekForm saved={@saved} all_places={@all_places}/>
-    }
+    <p class="alert">
+      <Icon name={icons.lock}/>"Only you can see your hours and your own places. Moderators can't."
+    </p>
+    <WeekForm saved={@saved} all_places={@all_places} all_own={@all_own}/>
   </div>
 }
 
-view WeekForm(saved: List<PlaceHours>, all_places: List<Place>) {
+view WeekForm(saved: List<PlaceHours>, all_places: List<Place>, all_own: List<OwnPlace>) {
   var draft = Draft.of(saved)
+  var began_from = saved
+  var is_adding = false
+  var renamed_id: Text? = none
+  live is_begun = form_state.is_dirty("week")
   live total = Hours.units(@draft.sum(row => units_in(row.indoors) + units_in(row.outdoors)))
 
   // What's typed is kept off the device, which may be the library's, so leaving can lose it.
   task ask_before_leaving {
-    run while form_state.is_dirty("week")
+    run while @is_begun
 
     await router.ask_before_leaving("Leave without saving your hours?")
   }
 
+  task remember_start {
+    run while not @is_begun
+    restart on saved
+
+    @began_from = saved
+  }
+
+  // The form would keep a deleted place's row if it had been typed in, and could then never be
+  // saved.
+  task drop_deleted_rows {
+    restart on saved
+
+    ids = saved.map(row => row.place_id) + all_places.map(listed => listed.id)
+    @draft.retain(row => ids.any(id => id == row.place_id.value()))
+  }
+
+  // The form takes a new or a missing row for someone else's change, and would stop the next save
+  // to ask about it. So it starts again from the saved week, and is given back what was typed.
+  action carry_typing_over() {
+    queue if running
+
+    await next_draw()
+    if not @is_begun or hours_differ(@began_from, saved) { return }
+    typed = copy @draft
+    @began_from = saved
+    await document.element("form#week").reset()
+    await next_draw()
+    for edit row in @draft {
+      row = typed.first_where(it => it.place_id.value() == row.place_id.value()) else continue
+    }
+  }
+
+  <header class="row">
+    <h2>"Your own places"</h2>
+    <button class="end" disabled={all_own.size >= max_own_places} on.click={@is_adding = true}>
+      <Icon name={icons.plus}/>"Add a place"
+    </button>
+  </header>
+  if all_own.is_empty() {
+    <p class="muted">"Add your home, your farm or a road, so that they count too."</p>
+  } else if all_own.size >= max_own_places {
+    <p class="muted">"You can have up to {max_own_places} places of your own."</p>
+  }
   <form
     id="week"
     edits={edit @draft}
@@ -53,6 +103,36 @@ view WeekForm(saved: List<PlaceHours>, all_places: List<Place>) {
       router.push("/compare")
     }
   >
+    <ul class="list">
+      for i, row in @draft {
+        own = all_own.first_where(it => it.id == row.place_id.value()) else continue
+        <li tabindex="-1">
+          <OwnPlaceLabel
+            own={own}
+            on.rename={@renamed_id = own.id}
+            on.deleted={carry_typing_over()}
+          />
+          if not own.is_outdoors_only {
+            <HoursField
+              hours={edit @draft[i].indoors}
+              place_name={own.name}
+              setting={:indoors}
+              is_own={true}
+            />
+          }
+          <HoursField
+            hours={edit @draft[i].outdoors}
+            place_name={own.name}
+            setting={:outdoors}
+            is_own={true}
+          />
+        </li>
+      }
+    </ul>
+    <h2>"The town's places"</h2>
+    if saved.size == all_own.size {
+      <p class="empty">"You can enter hours here once a moderator has listed the town's places."</p>
+    }
     <ul class="list">
       for i, row in @draft {
         listed = all_places.first_where(it => it.id == row.place_id.value()) else continue
@@ -94,14 +174,34 @@ view WeekForm(saved: List<PlaceHours>, all_places: List<Place>) {
       <button class="primary">"Save my week"</button>
     </div>
   </form>
+  if @is_adding {
+    <NewOwnPlaceDialog on.added={carry_typing_over()} on.close={@is_adding = false}/>
+  }
+  if all_own.first_where(it => it.id == @renamed_id) is some(own) {
+    <RenameOwnPlaceDialog own={own} on.close={@renamed_id = none}/>
+  }
 }
 
-view HoursField(edit hours: Draft<TypedHours?>, place_name: Str, setting: Setting) {
+// Whether another device has saved new hours at a place that's in both, which does call for asking.
+fn hours_differ(earlier: [PlaceHours], later: [PlaceHours]) -> Bool {
+  earlier.any(row => later.any(other => other.place_id == row.place_id and other != row))
+}
+
+view HoursField(
+  edit hours: Draft<TypedHours?>,
+  place_name: Str,
+  setting: Setting,
+  is_own: Bool = false,
+) {
   <div class="hours">
     <label>
       <small>{setting.label}</small>
       <span class="input">
-        <input inputmode="decimal" aria-label="{place_name} {setting.name}" value={edit @hours}/>
+        <input
+          inputmode="decimal"
+          aria-label={marked("{place_name} {setting.name}", is_own)}
+          value={edit @hours}
+        />
         <span>"h"</span>
       </span>
     </label>
