@@ -1,11 +1,12 @@
-// Keeping places of one's own, on My week.
+// Keeping places of one's own, on My week, and testing them from Compare.
 import test_tabs { BrowserTab, css }
-import server/scenarios { wait }
+import server/scenarios { TestClient, wait }
 import ./account { joined }
 import ./main { play }
 import ./outlook
 import ./own_places { add_own, delete_own, enter_at, own_names, rename_own }
-import ./small_town { ann_in, tested_town }
+import ./small_town { ann_in, entering, small_town, tested_town }
+import ./ticks
 import ./week { PlaceHours }
 
 with scenarios
@@ -160,5 +161,86 @@ test "deleting asks first, and doesn't go ahead if the place is renamed meanwhil
     wait(5s)
     tab.click(css("dialog button", text: "Delete"))
     expect own_names(ann) == ["Ranch"]
+  })
+}
+
+// ## On Compare
+
+test "my place is marked wherever it's shown, and its town twin never is" with test_tabs {
+  play(() => {
+    (town, ann) = (small_town(), joined("ann"))
+    _ = ann.send(entering(ann, [
+      PlaceHours { place_id: add_own(ann, "School"), indoors: 5 },
+      PlaceHours { place_id: town.school, indoors: 5 },
+    ]))
+    tab = ann.open_tab("/compare")
+    expect tab.is_visible(
+      "Out of the 10 hours a week that you spend at the town's places and your own."
+    )
+    expect tab.texts(css(".stay-name")) == ["School, indoors", "School, indoors Only you"]
+    expect tab.texts(css(".next-test h2")) == ["School, indoors"]
+    expect tab.has_text(css(".next-test"), "Moderators see where you test")
+    tab.click("Test Prairie")
+    expect not tab.has_text(css(".square-sheet"), "Only you")
+    tab.click("It worked")
+    tab.click("Send result")
+
+    // Mine now lacks more carriers.
+    expect tab.texts(css(".next-test h2")) == ["School, indoors Only you"]
+    expect tab.texts(css(".next-test small")) == ["Only you see tests at your own places."]
+    tab.click("School indoors (Only you) on Prairie: untested")
+    expect tab.texts(css(".square-sheet h2")) == ["School Only you"]
+    expect tab.is_visible("Only you can see this result.")
+    expect tab.has_text(css(".summary"), "You haven't reported a call")
+    tab.click("It failed")
+    tab.click("Send result")
+    expect tab.is_visible("Your result is saved.")
+
+    tab.click("School indoors (Only you) on Prairie: failing")
+    expect tab.has_text(css(".summary"), "Your latest call failed")
+    for word in ["eighbor", "oderator", "tester"] {
+      expect not tab.has_text(css(".square-sheet"), word)
+    }
+  })
+}
+
+// Ann's only hours are at her Home, where she has begun a report.
+fn reporting_at_home(ann: TestClient) -> (BrowserTab, Text) {
+  home = add_own(ann, "Home")
+  enter_at(ann, PlaceHours { place_id: home, indoors: 60 })
+  tab = ann.open_tab("/compare")
+  expect tab.is_visible("Out of the 60 hours a week that you spend at your own places.")
+  tab.click("Test Prairie")
+  tab.click("It failed")
+  tab.type("Note (optional)", "In the kitchen")
+  (tab, home)
+}
+
+test "a begun report outlasts a rename or a tick on another device, but not a deletion"
+    with test_tabs {
+  play(() => {
+    (town, ann) = (small_town(), joined("ann"))
+    (tab, home) = reporting_at_home(ann)
+    rename_own(ann, home, "Ranch")
+    for id in [copy town.prairie, copy town.summit] { ann.send(Server.ticks.set(id, false)) }
+    wait(5s)
+    expect tab.texts(css(".square-sheet h2")) == ["Ranch Only you"]
+    expect tab.value("Note (optional)") == "In the kitchen"
+
+    delete_own(ann, home)
+    wait(5s)
+    expect not tab.is_visible("Send result") and not tab.is_visible("Discard this report?")
+    expect tab.has_text(css("body"), "That spot is no longer listed.")
+    expect tab.has_text(css("body"), "In the kitchen")
+  })
+}
+
+test "a report that's begun at my own place isn't kept on the device" with test_tabs {
+  play(() => {
+    (_, (tab, _)) = (small_town(), reporting_at_home(joined("ann")))
+    wait(5s)
+    tab.reload()
+    expect tab.browser_messages().any(message => message.contains("Leave site?"))
+    expect not tab.has_text(css("body"), "In the kitchen")
   })
 }

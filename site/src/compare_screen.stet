@@ -73,7 +73,7 @@ view Comparison(mine: Outlook, on.pick: Square) {
     }
   </div>
   if not mine.carriers.is_empty() {
-    <ServiceChart carriers={mine.carriers} total={mine.counted}/>
+    <ServiceChart carriers={mine.carriers} stays={mine.stays} total={mine.counted}/>
     <h2>"Spot by spot"</h2>
     <StaysTable stays={mine.stays} carriers={mine.carriers} on.pick={on.pick(value)}/>
   }

@@ -1,20 +1,21 @@
 // One bar for each carrier, as long as the hours that were entered. It begins with those that are
 // surely lost, and then has those in doubt, so the range can be read off the axis.
 import ../../share/coverage { Status }
-import ../../share/forecast { Forecast }
+import ../../share/forecast { Forecast, Stay }
 import ../../share/hours { Hours, hours_text, with_unit }
 import ../../src/outlook { CarrierOutlook }
 import ./verdict { range_text }
 
 const bar_order: List<Status> = [:failing, :disputed, :untested, :working]
 
-pub view ServiceChart(carriers: List<CarrierOutlook>, total: Hours) {
+pub view ServiceChart(carriers: List<CarrierOutlook>, stays: List<Stay>, total: Hours) {
+  live places =
+    places_text(has_towns: stays.any(it => not it.is_own), has_own: stays.any(it => it.is_own))
+
   <figure class="card chart">
     <figcaption>
       <h2>"Your likely hours without service"</h2>
-      <p class="muted">
-        "Out of the {with_unit(total)} a week that you spend at the town's places."
-      </p>
+      <p class="muted">"Out of the {with_unit(total)} a week that you spend at {@places}."</p>
     </figcaption>
     <ul class="key">
       for status in bar_order {
@@ -61,6 +62,12 @@ view CarrierBar(carrier: CarrierOutlook, total: Hours) {
       {@parts.map(status => "{hours_text(hours_with(@week, status))} h {status.name}").join(" · ")}
     </small>
   </li>
+}
+
+table places_text(has_towns: Bool, has_own: Bool) -> Str {
+  _     | false => "the town's places"
+  true  | true  => "the town's places and your own"
+  false | true  => "your own places"
 }
 
 table key_label(status: Status) -> Str {

@@ -11,7 +11,8 @@ import ../../share/coverage { Square, Status }
 import ../../share/test_call { TestCall }
 import ../../src/reports { SquareReports }
 import ./layout { Field }
-import ./status { StatusBadge, StatusIcon, meaning_of }
+import ./place_label { OnlyYou }
+import ./status { StatusBadge, StatusIcon, meaning_of, own_meaning_of }
 
 const discard_question = "Discard this report?"
 
@@ -31,7 +32,13 @@ pub view SquareSheet(square: Square, found: SquareReports, on.close) {
     skip if running
 
     await Server.reports.send(square, @decision.seen, call)
-    toasts.show("Thank you. Your result is on the grid.", kind: :success)
+    thanks = if found.is_own {
+      "Your result is saved."
+    } else {
+      "Thank you. Your result is on the grid."
+    }
+
+    toasts.show(thanks, kind: :success)
     ask_and_close.stop()  // There's no longer anything to ask about.
     on.close()
   }
@@ -68,27 +75,43 @@ pub view SquareSheet(square: Square, found: SquareReports, on.close) {
     <div class="stack">
       <header>
         <hgroup>
-          <h2>{found.place_name}</h2>
+          <h2>
+            {found.place_name}
+            if found.is_own { " " <OnlyYou/> }
+          </h2>
           <p>"{square.spot.setting.label}, on {found.carrier_name}"</p>
         </hgroup>
         <button class="icon ghost" aria-label="Close" on.click={ask_and_close()}>
           <Icon name={icons.x}/>
         </button>
       </header>
-      <p class="row summary"><StatusBadge status={@status}/>{meaning_of(@status)}</p>
+      <p class="row summary">
+        <StatusBadge status={@status}/>
+        if found.is_own { {own_meaning_of(@status)} } else { {meaning_of(@status)} }
+      </p>
 
-      <form id="test-call" class="card" key={square} on.submit={send_result(form)}>
+      <form
+        id="test-call"
+        class="card"
+        key={square}
+        data-never-store={if found.is_own { "" }}
+        on.submit={send_result(form)}
+      >
         <h3>
           if found.mine is none { "Report a test call" } else { "Replace your result" }
         </h3>
         <CallFields/>
         <button class="primary">"Send result"</button>
         <small class="muted">
-          "Neighbors see this without your name. Moderators see who sent it."
+          if found.is_own {
+            "Only you can see this result."
+          } else {
+            "Neighbors see this without your name. Moderators see who sent it."
+          }
         </small>
       </form>
 
-      if @status is not :untested { <h3>"Each tester's latest call"</h3> }
+      if @status is not :untested and not found.is_own { <h3>"Each tester's latest call"</h3> }
       <ul class="list">
         if found.mine is some(mine) {
           <CallRow call={mine.call} tester="You">

@@ -23,3 +23,10 @@ pub table meaning_of(status: Status) -> Str {
   :disputed => "Testers disagree"
   :untested => "Nobody has reported a call"
 }
+
+// A resident is the only tester at their own places.
+pub table own_meaning_of(status: Status) -> Str {
+  :working  => "Your latest call worked"
+  :untested => "You haven't reported a call"
+  else      => "Your latest call failed"
+}

@@ -5,6 +5,7 @@ import ../../share/forecast { Stay }
 import ../../share/hours { hours_text }
 import ../../src/outlook { CarrierOutlook }
 import ./carrier_columns { CarrierColumns, CarrierLabel }
+import ./place_label { OnlyYou, marked }
 import ./status { StatusIcon }
 import ./table_pages { TablePages }
 
@@ -20,7 +21,7 @@ pub view StaysTable(stays: List<Stay>, carriers: List<CarrierOutlook>, on.pick: 
   <CarrierColumns names={carriers.map(carrier => carrier.name)}>
     <data_table.Table table={@table} label="Your spots" cards={false} class="squares">
       view cell(stay, field) {
-        spot_name = "{stay.place_name} {stay.spot.setting.name}"
+        spot_name = marked("{stay.place_name} {stay.spot.setting.name}", stay.is_own)
         if stay.statuses.first_where(it => it.carrier_id == field) is some(entry) {
           <CarrierLabel name={entry.carrier_name}/>
           <div class="tiles">
@@ -38,6 +39,7 @@ pub view StaysTable(stays: List<Stay>, carriers: List<CarrierOutlook>, on.pick: 
         } else {
           <span class="stay-name">
             <strong>{stay.place_name}</strong> ", {stay.spot.setting.name}"
+            if stay.is_own { " " <OnlyYou/> }
           </span>
         }
       }
