@@ -32,5 +32,6 @@ test "the town opens whole, and Ann's chart is as it was" with test_tabs {
 
     tab.click("My week")
     expect tab.value("School indoors") == "35" and tab.value("Library indoors") == "6"
+    expect tab.count(css(".own-name")) == 0
   })
 }
