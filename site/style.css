@@ -16,6 +16,7 @@
 .findings { --gap: 1rem; align-items: stretch }
 .finding { display: grid; align-content: start; gap: 0.5rem }
 .finding > * { margin: 0; overflow-wrap: anywhere }
+.finding button { max-width: 100%; white-space: normal }
 .finding h2 { font-size: 1.375rem }
 
 .eyebrow {
@@ -80,6 +81,8 @@ fieldset[name=code] { display: contents }
   .squares tr > :nth-child(n) { min-width: 0; height: auto; padding: 0.125rem; border: 0; box-shadow: none }
   .squares tr > :nth-child(1) { display: block; flex: none; width: 40% }
   .squares tr > :nth-child(2) { flex: none; width: 60%; text-align: center }
+  .stays tr > :nth-child(1) { width: 70% }
+  .stays tr > :nth-child(2) { width: 30% }
   .squares td:nth-child(n + 3) { flex: none; min-width: 0; display: grid; grid-template-columns: 40% 60%; align-items: center; width: 100%; text-align: start }
   .squares th:nth-child(n + 3) { display: none }
   .carrier-label { display: block; visibility: inherit; height: auto; font-size: 0.875rem; font-weight: 400; overflow-wrap: anywhere }

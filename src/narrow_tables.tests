@@ -1,12 +1,14 @@
-// How the grid and the table under the chart are laid out, which takes a real browser.
+// How the grid, My week and Compare are laid out, which takes a real browser.
 import test_tabs { BoundingBox, BrowserTab, css }
 import server/scenarios { TestClient }
 import ../share/coverage { Setting }
 import ./account { joined, signed_in }
 import ./carriers
 import ./main { play }
+import ./own_places { add_own, enter_at }
 import ./places { add_place }
 import ./small_town { entering, tested_town }
+import ./ticks
 import ./week { PlaceHours }
 
 with scenarios
@@ -121,6 +123,62 @@ test "the longest names that are allowed don't push a square out of view" with t
     for width in [320, 390, 600, 700, 900, 1280] {
       tab.resize(width, 844)
       expect not tab.overflows_horizontally(css(".squares"))
+    }
+  })
+}
+
+// Each of these is one word.
+const own_names: [Str] = [
+  "Home", "Grandmother's", "Schoolhouse", "Slaughterhouse", "Interstate", "WORKSHOP", "Greenhouses",
+  "Headquarters", "Barn", "Campgrounds",
+]
+
+pub fn ann_with_ten_places() -> TestClient {
+  ann = ann_with_carriers(four_more)
+  for i, name in own_names {
+    place_id = add_own(ann, name, is_outdoors_only: i % 3 == 1)
+    enter_at(ann, PlaceHours { place_id, outdoors: F64(i) + 0.25 })
+  }
+
+  ann
+}
+
+test "on a phone, ten places of my own and six carriers fit, with their words whole"
+    with test_tabs {
+  set_time_limit(2m)
+  (address, name_selector) = each(("/week", ".own-name"), ("/compare", ".stay-name strong"))
+  play(() => {
+    tab = ann_with_ten_places().open_tab(address)
+    for width in [320, 390] {
+      tab.resize(width, 844)
+      expect not tab.overflows_horizontally(css("html, main, main li, .card, .ticks, .squares, td"))
+      for name in own_names {
+        expect tab.bounding_box(css(name_selector, text: name)).height < 24.0
+      }
+
+      expect tab.bounding_boxes(css(".only-you")).all(mark => mark.height < 28.0)
+      if address == "/compare" {
+        expect tab.bounding_boxes(css(".ticks span")).all(name => name.height < 24.0)
+      }
+
+      targets = tab.bounding_boxes(css(".ticks label, .actions button"))
+      expect targets.size == (if address == "/week" { 20 } else { 6 })
+      expect targets.all(target => target.height >= 32.0 and target.width >= 32.0)
+    }
+  })
+}
+
+test "the longest names don't push My week or Compare sideways" with test_tabs {
+  set_time_limit(2m)
+  address = each("/week", "/compare")
+  play(() => {
+    ann = ann_with_carriers(["W".repeat(30)])
+    ann.send(Server.ticks.set(signed_in("admin").send(Server.carriers.add("M".repeat(30))), false))
+    enter_at(ann, PlaceHours { place_id: add_own(ann, "W".repeat(60)), outdoors: 100.25 })
+    tab = ann.open_tab(address)
+    for width in [320, 390, 700] {
+      tab.resize(width, 844)
+      expect not tab.overflows_horizontally(css("html, main, main li, .card, .ticks"))
     }
   })
 }

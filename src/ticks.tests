@@ -75,7 +75,7 @@ test "unticked carriers leave every part of Compare, and are named in order" wit
     expect tab.texts(css(".next-test button")) == ["Test basin"]
     expect verdict_of(tab) == [
       "It's too soon to tell",
-      "Of the ticked carriers, Summit or basin could come out best, depending on the spots that are in doubt.",
+      "Summit or basin could come out best of the ticked carriers, depending on the spots that are in doubt.",
       "Not compared: Northland.",
     ]
 

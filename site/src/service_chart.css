@@ -8,7 +8,7 @@ ol { display: grid; gap: 1rem }
 .key .swatch { width: 1.25rem; height: 0.875rem; border-radius: 0.125rem }
 
 .heading { display: flex; flex-wrap: wrap; gap: 0 0.75rem; margin-bottom: 0.5rem }
-.name { min-width: 8rem }
+.name { min-width: 8rem; overflow-wrap: anywhere }
 .range { font-weight: 600 }
 .parts { display: block; margin-top: 0.375rem; color: var(--muted-foreground) }
 .bar { position: relative; display: flex; height: 1.625rem }

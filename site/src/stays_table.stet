@@ -19,7 +19,7 @@ pub view StaysTable(stays: List<Stay>, carriers: List<CarrierOutlook>, on.pick: 
   )
 
   <CarrierColumns names={carriers.map(carrier => carrier.name)}>
-    <data_table.Table table={@table} label="Your spots" cards={false} class="squares">
+    <data_table.Table table={@table} label="Your spots" cards={false} class="squares stays">
       view cell(stay, field) {
         spot_name = marked("{stay.place_name} {stay.spot.setting.name}", stay.is_own)
         if stay.statuses.first_where(it => it.carrier_id == field) is some(entry) {

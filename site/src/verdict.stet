@@ -17,11 +17,13 @@ pub fn verdict_on(ranked: [CarrierOutlook], has_unticked: Bool) -> Verdict {
   }
 
   carrier = carrier_noun(has_unticked)
-  scope = if has_unticked { "Of the ticked carriers, " } else { "" }
   match leader.standing {
-    :best => Verdict {
-      headline: "{scope}{leader.name} suits your week best",
-      reason: "Even its worst case beats every other {carrier}'s best.",
+    :best => {
+      scope = if has_unticked { "Of the ticked carriers, " } else { "" }
+      Verdict {
+        headline: "{scope}{leader.name} suits your week best",
+        reason: "Even its worst case beats every other {carrier}'s best.",
+      }
     }
     :unbeaten => {
       names = ranked.filter(it => it.standing is :unbeaten).map(it => it.name)
@@ -33,9 +35,10 @@ pub fn verdict_on(ranked: [CarrierOutlook], has_unticked: Bool) -> Verdict {
     }
     :in_the_running | :beaten => {
       names = ranked.filter(it => it.standing is :in_the_running).map(it => it.name)
+      scope = if has_unticked { " of the ticked carriers" } else { "" }
       Verdict {
         headline: "It's too soon to tell",
-        reason: "{scope}{one_of(names)} could come out best, depending on the spots that are in doubt.",
+        reason: "{one_of(names)} could come out best{scope}, depending on the spots that are in doubt.",
       }
     }
   }

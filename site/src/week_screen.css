@@ -3,6 +3,13 @@
 .list > li > .hours { flex: none; width: 5.25rem }
 .hours label { gap: 0.125rem }
 .hours input { min-width: 0; padding-inline: 0.25rem; text-align: end }
+form > h2 { margin-top: 1rem }
+
+/* On the narrowest phones, an own place's name and buttons go above its fields. */
+@media (width < 23rem) {
+  .list > .own { display: grid; grid-template-columns: minmax(0, 1fr) auto; justify-items: end }
+  .own > .hours:last-child { grid-column: 2 }
+}
 
 /* The total and its button stay in view, however many places there are. */
 .save-bar {
