@@ -9,8 +9,9 @@ import ./people { invited }
 import ./places { add_place, set_outdoors_only, set_place_retired }
 import ./small_town { Town, entering, report, reporting, small_town, tested_town, withdraw_result }
 import ./week { PlaceHours }
-import ./carriers
+import ./carriers { set_carrier_retired }
 import ./reports
+import ./ticks
 
 // This fails if a user can see or change what's another's, or use what's only for moderators. It
 // finds each export by itself.
@@ -52,6 +53,28 @@ test "nobody else can tell that a resident has entered hours, not even an admin"
     set_place_retired(town.admin, town.school, false)
     set_outdoors_only(town.admin, town.school, true)
     set_outdoors_only(town.admin, town.school, false)
+  })
+}
+
+test "nobody else can tell that a resident has a place, a result there or an unticked carrier"
+    with scenarios {
+  set_time_limit(5m)
+  two_worlds.run(play, worlds => {
+    (town, ann, ed) = (small_town(), joined("ann"), joined("ed"))
+    _ = ed.send(entering(ed, [PlaceHours { place_id: town.school, outdoors: 5 }]))
+    _ = worlds.secretly(owner: ann, outsiders: [copy ed, copy town.admin, anonymous()], () => {
+      place_id = add_own(ann, "Home")
+      _ = ann.send(entering(ann, [PlaceHours { place_id, indoors: 60 }]))
+      report(ann, square_at(place_id, :indoors, town.prairie), :failed)
+      ann.post_call(Server.ticks.set(town.summit, false))
+    })
+
+    // It would give her away if the name were taken, or if an id skipped a number.
+    place_id = add_own(ed, "Home")
+    report(ed, square_at(place_id, :indoors, town.prairie), :worked)
+    _ = add_place(town.admin, "Home")
+    for is_retired in [true, false] { set_carrier_retired(town.admin, town.prairie, is_retired) }
+    _ = invited("flo")  // as above
   })
 }
 

@@ -13,9 +13,11 @@ import ./grid { Grid }
 import ./main { play }
 import ./moderation
 import ./outlook { Outlook }
+import ./own_places { add_own, delete_own }
 import ./places { set_outdoors_only, set_place_retired }
 import ./reports { OwnReport }
 import ./small_town { entering, small_town }
+import ./ticks
 import ./week { PlaceHours }
 
 // ## The model
@@ -24,8 +26,9 @@ import ./week { PlaceHours }
 data Entry { tester: Int, square: Square, call: TestCall? }
 data Visit { spot: Spot, hundredths: Int }
 data Range { carrier_id: Text, least: Int, most: Int }
+data Own { owner: Int, id: Text, name: Text, is_outdoors_only: Bool }
 
-// The places and the carriers are ids, in order of name.
+// The town's places and the carriers are ids, in order of name.
 data Model {
   places: List<Text>,
   carriers: List<Text>,
@@ -33,11 +36,39 @@ data Model {
   retired: Set<Text> = Set(),
   log: List<Entry> = [],
   weeks: List<List<Visit>> = [[], [], []],
+  own: List<Own> = [],
+  deleted: List<Own> = [],
+  unticked: Set<(Int, Text)> = Set(),
 }
 
+const town_names: List<Text> = ["Field", "Library", "School"]
+
+// These come before the town's names, tie with one, and come after them.
+const own_names: List<Text> = ["Barn", "Library", "Yard"]
+
 fn Model.lists(self, spot: Spot) -> Bool {
-  not @retired.has(spot.place_id)
+  @places.has(spot.place_id)
+    and not @retired.has(spot.place_id)
     and (spot.setting is :outdoors or not @outdoors_only.has(spot.place_id))
+}
+
+fn Model.is_open_to(self, resident: Int, spot: Spot) -> Bool {
+  @lists(spot) or @own.any(it => {
+    it.owner == resident
+      and it.id == spot.place_id
+      and (spot.setting is :outdoors or not it.is_outdoors_only)
+  })
+}
+
+// These are in order of name, with the town's first.
+fn Model.places_of(self, resident: Int) -> List<Text> {
+  towns = List.filled_by(3, i => (copy town_names[i], 0, copy @places[i]))
+  theirs = @own.filter(it => it.owner == resident).map(it => (copy it.name, 1, copy it.id))
+  (towns + theirs).sorted().map(it => it.2)
+}
+
+fn Model.ticked_by(self, resident: Int) -> List<Text> {
+  @listed_carriers().filter(id => not @unticked.has((resident, id)))
 }
 
 fn Model.squares_at(self, spot: Spot) -> List<Square> {
@@ -95,14 +126,19 @@ fn compare_grid(shown: Grid, model: Model) {
   }
 }
 
-fn compare_chart(shown: Outlook, model: Model, entered: [Visit]) {
-  visits = entered.filter(it => model.lists(it.spot))
+fn compare_chart(shown: Outlook, model: Model, resident: Int) {
+  (entered, ticked) = (model.weeks[resident], model.ticked_by(resident))
+  expect shown.ticks.map(it => it.carrier_id) == model.listed_carriers()
+  expect shown.ticks.filter(it => it.is_ticked).map(it => it.carrier_id) == ticked
+  expect shown.stays.all(it => it.is_own != model.places.has(it.spot.place_id))
+
+  visits = entered.filter(it => model.is_open_to(resident, it.spot))
   total = visits.sum(it => it.hundredths)
   expect shown.counted.units == total
   expect shown.left_out.units == entered.sum(it => it.hundredths) - total
   expect shown.stays.map(it => Visit { spot: it.spot, hundredths: it.hours.units }) == visits
 
-  var ranges = model.listed_carriers().map(id => Range {
+  var ranges = ticked.map(id => Range {
     carrier_id: id,
     least: model.time_with(visits, id, :failing),
     most: total - model.time_with(visits, id, :working),
@@ -120,7 +156,8 @@ fn compare_chart(shown: Outlook, model: Model, entered: [Visit]) {
 
   var to_test: Spot? = none, biggest = (0, 0)
   for visit in visits {
-    missing = model.squares_at(visit.spot).count(square => model.status(square) is :untested)
+    missing =
+      ticked.count(carrier_id => model.status(Square { spot: visit.spot, carrier_id }) is :untested)
     size = (visit.hundredths, Int(missing))
     if missing > 0 and size > biggest {
       to_test = visit.spot
@@ -135,7 +172,13 @@ fn compare_chart(shown: Outlook, model: Model, entered: [Visit]) {
 
 const names: List<Text> = ["ann", "bo", "cy"]
 
-data World { admin: TestClient, residents: List<TestClient>, model: Model }
+// `own_reports` has what each resident was last shown of their results at their own places.
+data World {
+  admin: TestClient,
+  residents: List<TestClient>,
+  model: Model,
+  own_reports: Map<(Int, Square), OwnReport?> = Map(),
+}
 
 fn new_world() -> World {
   town = small_town()
@@ -151,22 +194,24 @@ fn new_world() -> World {
   }
 }
 
-// The moderators' list has a result even while its square isn't listed.
+// The moderators' list has a result even while its square isn't listed, and none at an own place.
 fn World.saved(self, tester: Int, square: Square) -> moderation.SignedReport? {
   all = @admin.send(Server.moderation.reports())
   found = all.first_where(it => it.tester == names[tester] and it.report.square == square)?.report
-  expect found?.call == @model.last_call(tester, square)
+  is_towns = @model.places.has(square.spot.place_id)
+  expect found?.call == if is_towns { @model.last_call(tester, square) } else { none }
   found
 }
 
 fn World.seen(self, tester: Int, square: Square) -> Seen<OwnReport?> {
+  if @own_reports.get((tester, square)) is some(shown) { return Seen.of(shown) }
   Seen.of(@saved(tester, square).map(it => OwnReport { call: it.call, sent_at: it.sent_at }))
 }
 
 // It's always just after 09:00 UTC, when tomorrow hasn't begun anywhere.
 fn World.report(edit self, tester: Int, square: Square, outcome: Outcome, days_ago: Int) {
   call = TestCall { outcome, day: time.date(Clock.now()).plus_days(-days_ago) else never }
-  is_valid = @model.lists(square.spot)
+  is_valid = @model.is_open_to(tester, square.spot)
     and not @model.retired.has(square.carrier_id)
     and 0 <= days_ago <= 365
     and not (@model.last_call(tester, square) is some(last) and call.day < last.day)
@@ -174,6 +219,10 @@ fn World.report(edit self, tester: Int, square: Square, outcome: Outcome, days_a
   if is_valid {
     @residents[tester].send(sending)
     @model.log.push(Entry { tester, square, call })
+    if not @model.places.has(square.spot.place_id) {
+      @own_reports[(tester, square)] =
+        @residents[tester].send(Server.reports.in_square(square)).mine
+    }
   } else {
     expect @residents[tester].send(sending) fails e and e.kind is :invalid | :not_found
   }
@@ -181,6 +230,7 @@ fn World.report(edit self, tester: Int, square: Square, outcome: Outcome, days_a
 
 fn World.withdraw(edit self, tester: Int, square: Square) {
   @residents[tester].send(Server.reports.withdraw(square, @seen(tester, square)))
+  _ = @own_reports.swap_remove((tester, square))
   @model.log.push(Entry { tester, square, call: none })
 }
 
@@ -193,9 +243,15 @@ fn World.remove(edit self, tester: Int, square: Square) {
 // There are few lengths, so that spots and carriers often tie. Two of the longest fill a week.
 fn World.enter_week(edit self, resident: Int, edit rng: random.Rng) {
   lengths = [0, 0, 25, 25, 25, 250, 250, 8400]
-  visits = @model.all_spots().map(spot => Visit { spot, hundredths: lengths[rng.below(8)] })
-  rows = List.filled_by(3, i => PlaceHours {
-    place_id: @model.places[i],
+  ids = @model.places_of(resident)
+  spots = ids.flat_map(place_id => Setting.all.map(setting => Spot { place_id, setting }))
+  visits = spots.map(spot => {
+    has_field = @model.places.has(spot.place_id) or @model.is_open_to(resident, spot)
+    Visit { spot, hundredths: if has_field { lengths[rng.below(8)] } else { 0 } }
+  })
+
+  rows = List.filled_by(ids.size, i => PlaceHours {
+    place_id: ids[i],
     indoors: F64(visits[2 * i].hundredths) / 100.0,
     outdoors: F64(visits[2 * i + 1].hundredths) / 100.0,
   })
@@ -209,8 +265,28 @@ fn World.enter_week(edit self, resident: Int, edit rng: random.Rng) {
   }
 }
 
+// Adds a place, or deletes it if the resident has one by that name.
+fn World.change_own(edit self, owner: Int, edit rng: random.Rng) {
+  (name, is_outdoors_only) = (copy own_names[rng.below(3)], rng.below(3) == 0)
+  if @model.own.find_where(it => it.owner == owner and it.name == name) is some(at) {
+    gone = @model.own.remove(at)
+    delete_own(@residents[owner], gone.id)
+    @model.weeks[owner].retain(it => it.spot.place_id != gone.id)
+    @model.deleted.push(gone)
+  } else {
+    id = add_own(@residents[owner], name, is_outdoors_only)
+    @model.own.push(Own { owner, id, name, is_outdoors_only })
+  }
+}
+
+fn World.tick(edit self, resident: Int, carrier_id: Text, is_ticked: Bool) {
+  @residents[resident].send(Server.ticks.set(carrier_id, is_ticked))
+  key = (resident, copy carrier_id)
+  if is_ticked { _ = @model.unticked.swap_remove(key) } else { _ = @model.unticked.add(key) }
+}
+
 fn World.change_town(edit self, square: Square, edit rng: random.Rng) {
-  (place_id, is_on) = (square.spot.place_id, rng.below(3) == 0)
+  (place_id, is_on) = (copy @model.places[rng.below(3)], rng.below(3) == 0)
   match rng.below(3) {
     0 => {
       set_place_retired(@admin, place_id, is_on)
@@ -238,6 +314,15 @@ fn draw_target(model: Model, edit rng: random.Rng) -> (Int, Square) {
     return (earlier.tester, earlier.square)
   }
 
+  // A place that's someone's own may have been deleted, and may be tried by a neighbor.
+  ever_owned = model.own + model.own + model.deleted
+  if not ever_owned.is_empty() and rng.below(3) == 0 {
+    own = ever_owned[rng.below(ever_owned.size)]
+    spot = Spot { place_id: own.id, setting: Setting.all[rng.below(2)] }
+    tester = if rng.below(6) == 0 { rng.below(3) } else { own.owner }
+    return (tester, Square { spot, carrier_id: model.carriers[rng.below(3)] })
+  }
+
   spot = copy model.all_spots()[rng.below(6)]
   (rng.below(3), Square { spot, carrier_id: model.carriers[rng.below(3)] })
 }
@@ -245,13 +330,15 @@ fn draw_target(model: Model, edit rng: random.Rng) -> (Int, Square) {
 fn World.take_step(edit self, edit rng: random.Rng) {
   (resident, square) = draw_target(@model, edit rng)
   days_ago = [-1, 0, 0, 0, 1, 1, 2, 365, 366][rng.below(9)]
-  match rng.below(24) {
+  match rng.below(30) {
     0..=12 => @report(resident, square, Outcome.all[rng.below(2)], days_ago)
     13 => @withdraw(resident, square)
     14 => @remove(resident, square)
     15..=17 => @enter_week(resident, edit rng)
     18..=21 => @change_town(square, edit rng)
     22 => wait(1s)
+    23..=25 => @change_own(resident, edit rng)
+    26..=28 => @tick(resident, square.carrier_id, is_ticked: rng.below(2) == 0)
     else => {
       kill()
       wait(24h)
@@ -265,11 +352,11 @@ test "the grid and everyone's charts always agree with a plain model of the town
   seed = each(1..=6)
   play(() => {
     var world = new_world(), rng = random.new(seed)
-    for _ in 0..150 {
+    for _ in 0..250 {
       world.take_step(edit rng)
       compare_grid(anonymous().send(Server.grid.current()), world.model)
       for i, resident in world.residents {
-        compare_chart(resident.send(Server.outlook.mine()), world.model, world.model.weeks[i])
+        compare_chart(resident.send(Server.outlook.mine()), world.model, i)
       }
     }
   })
