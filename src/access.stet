@@ -3,9 +3,9 @@
 import calls
 import unicode
 import server/backend { Staff, User }
-import server/private_rows
+import server/private_rows { Private }
 import ../share/coverage { Setting, Spot, Square, Tally, tally_of }
-import ./facts { is_listed_carrier, is_spot_for, is_tally_of, status_for }
+import ./facts { is_compared, is_listed_carrier, is_spot_for, is_tally_of, status_for }
 import ./naming
 import ./state { Carrier, Place, Report, SquareKey, State, Week }
 
@@ -141,6 +141,12 @@ pub fn own_week(db: State, user: User) -> Week {
   stored.read(private_rows.read_as(user.id)) else Week {}
 }
 
+pub fn save_own_week(edit db: State, user: User, take week: Week) {
+  claim identical(facts.week_of(db, user.id), week)
+
+  db.put_week(user.id, Private(user.id, week))
+}
+
 // At the week's own spots this counts its owner's result, and elsewhere everyone's.
 pub fn tally_for(db: State, week: Week, square: Square) -> Tally {
   claim result.status() == status_for(db, week, square)
@@ -199,4 +205,17 @@ fn key_after_twins(db: State, name: Str) -> Text {
   }
 
   last
+}
+
+pub fn compared_carriers(db: State, week: Week) -> List<(Text, Carrier)> {
+  claim every (id, _) in result { is_compared(db, week, id) }
+  claim every id: Text {
+    if is_compared(db, week, id) {
+      any row in result { row.0 == id }
+    }
+  }
+
+  claim result.all_distinct(row => row.0)
+
+  listed_carriers(db).filter(((id, _)) => not week.unticked.has(id))
 }

@@ -60,7 +60,9 @@ claim never uses own_places.delete except [own_places.add_routes]
 
 // `State.rules` would let any mutation overwrite its own caller's week. Each of these claims which
 // part of it changes.
-claim never uses state.State.put_week except [
+claim never uses state.State.put_week except [access.save_own_week]
+
+claim never uses access.save_own_week except [
   week.save,
   ticks.set,
   reports.send,

@@ -46,12 +46,7 @@ export query mine(user: User, db: State) -> Outlook {
   }
 
   // Each listed carrier can be ticked, and is shown as ticked just when it's compared.
-  claim succeeds and every id: Text {
-    is_listed_carrier(db, id) == (any tick in result.ticks { tick.carrier_id == id })
-  }
-
-  claim succeeds
-    and every tick in result.ticks { tick.is_ticked == is_compared(db, saved, tick.carrier_id) }
+  claim succeeds and are_ticks_of(db, saved, result.ticks)
 
   // Under each compared carrier, each of my hours at a spot that's listed or my own is counted
   // once, by its status.
@@ -83,8 +78,8 @@ export query mine(user: User, db: State) -> Outlook {
     }
   }
 
-  (week, listed) = (access.own_week(db, user), access.listed_carriers(db))
-  carriers = listed.filter(((id, _)) => not week.unticked.has(id))
+  week = access.own_week(db, user)
+  carriers = access.compared_carriers(db, week)
   stays = stays_in(db, week, carriers)
   counted = Hours.units(stays.sum(stay => stay.hours.units))
   proof stays_are_the_counted_hours(db, week, stays)
@@ -97,17 +92,19 @@ export query mine(user: User, db: State) -> Outlook {
   }
 
   Outlook {
-    ticks: listed.map(((carrier_id, carrier)) => Tick {
-      carrier_id,
-      name: carrier.name,
-      is_ticked: not week.unticked.has(carrier_id),
-    }),
+    ticks: ticks_in(db, week),
     carriers: ranked(carriers, stays),
     stays,
     to_test: spot_to_test(stays),
     counted,
     left_out: total_of(week.hours) - counted,
   }
+}
+
+spec fn are_ticks_of(db: State, week: Week, ticks: [Tick]) -> Bool {
+  (every id: Text {
+    is_listed_carrier(db, id) == (any tick in ticks { tick.carrier_id == id })
+  }) and every tick in ticks { tick.is_ticked == is_compared(db, week, tick.carrier_id) }
 }
 
 spec fn is_forecast_of(db: State, week: Week, carrier_id: Text, forecast: Forecast) -> Bool {
@@ -159,6 +156,16 @@ spec fn are_stays_of(db: State, week: Week, stays: [Stay]) -> Bool {
         any stay in stays { stay.spot == spot }
       }
     }
+}
+
+fn ticks_in(db: State, week: Week) -> List<Tick> {
+  claim are_ticks_of(db, week, result)
+
+  access.listed_carriers(db).map(((carrier_id, carrier)) => Tick {
+    carrier_id,
+    name: carrier.name,
+    is_ticked: not week.unticked.has(carrier_id),
+  })
 }
 
 // Each stay's statuses are in the order of `carriers`.

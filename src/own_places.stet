@@ -2,7 +2,6 @@
 // another's place is refused just as one that never existed is.
 import calls { Edit, Seen }
 import server/backend { User }
-import server/private_rows { Private }
 import ../share/coverage { Spot }
 import ../share/place { PlaceName, max_own_places }
 import ./access
@@ -49,7 +48,7 @@ export mutation add(user: User, edit db: State, name: PlaceName, is_outdoors_onl
   check_new_name(week, id, name, field: "name")
   week.places[id] = state.OwnPlace { name, is_outdoors_only }
   week.places_added += 1
-  db.put_week(user.id, Private(user.id, week))
+  access.save_own_week(edit db, user, week)
   id
 }
 
@@ -80,7 +79,7 @@ export mutation rename(
   name = change.over(saved.name)
   check_new_name(week, place_id, name)
   week.places[place_id] = state.OwnPlace { ..saved, name }
-  db.put_week(user.id, Private(user.id, week))
+  access.save_own_week(edit db, user, week)
   name
 }
 
@@ -102,12 +101,23 @@ export mutation delete(user: User, edit db: State, seen: Seen<OwnPlace>) {
   claim keeps_other_places(before, week_of(db, user.id), deleted_id)
   claim identical(week_of(db, user.id).unticked, before.unticked)
 
-  var week = access.own_week(db, user)
-  place_id = seen.value.id
+  (week, place_id) = (access.own_week(db, user), seen.value.id)
   seen.check_unchanged(shown(place_id, place_in(week, place_id)))
-  week.places.retain((id, _) => id != place_id)
-  week.hours.retain((spot, _) => spot.place_id != place_id)
-  db.put_week(user.id, Private(user.id, week))
+  access.save_own_week(edit db, user, without_place(week, place_id))
+}
+
+fn without_place(week: Week, place_id: Text) -> Week {
+  claim not result.places.has(place_id) and keeps_other_places(week, result, place_id)
+  claim every spot: Spot {
+    result.hours.get(spot) == if spot.place_id == place_id { none } else { week.hours.get(spot) }
+  }
+
+  claim identical(result.unticked, week.unticked)
+
+  var places = copy week.places, hours = copy week.hours
+  places.retain((id, _) => id != place_id)
+  hours.retain((spot, _) => spot.place_id != place_id)
+  Week { ..week, places, hours }
 }
 
 spec fn keeps_other_places(before: Week, after: Week, place_id: Text) -> Bool {

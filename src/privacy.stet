@@ -1,17 +1,23 @@
-// Proves that nobody's hours make any difference to what someone else is shown. Nothing calls this.
-// access.tests checks the same of the whole server, with its mutations and its accounts.
-import calls { CallError, Edit }
+// Proves that nobody's week makes any difference to what someone else is shown. That's their hours,
+// their own places and results, and their ticks. Nothing calls this. access.tests checks the same
+// of the whole server, with its mutations and its accounts.
+import calls { CallError, Edit, Seen }
 import error
-import server/backend { Staff, User }
+import server/backend { Staff, Tx, User }
 import server/private_rows { Private }
 import ../share/coverage { Square }
+import ../share/place { PlaceName }
+import ../share/test_call { TestCall }
+import ./access
 import ./carriers
 import ./grid
 import ./moderation
 import ./outlook
+import ./own_places
 import ./places
 import ./reports
 import ./state { State, Week }
+import ./ticks
 import ./week
 
 type Reply<T> = answered(T) | refused(CallError) | failed(error.Error)
@@ -40,53 +46,110 @@ pub fn anothers_week_changes_no_screen(
   before = screens(db, viewer, moderator, square)
   db.put_week(owner_id, secret)
   after = screens(db, viewer, moderator, square)
+
+  // Taken one at a time, these are much quicker to prove.
+  prove identical(before.square, after.square)
+  prove identical(before.week, after.week)
+  prove identical(before.outlook, after.outlook)
+  prove identical(before.own_places, after.own_places)
   proof_only(identical(before, after))
 }
 
-// Nor does saving one leave a trace in some other table.
-pub fn anothers_save_changes_no_screen(
+// A private change does nothing but replace its owner's week. So it leaves no trace in another
+// table, and the claims above and below cover all that it does.
+pub fn private_change_only_replaces_a_week(
   edit db: State,
-  viewer: User,
-  moderator: Staff,
-  square: Square,
+  edit tx: Tx,
   owner: User,
-  change: Edit<List<week.PlaceHours>>,
+  change: Change,
 ) -> ProofOnly<Bool> fails nothing {
   claim result
 
-  if viewer.id == owner.id { return proof_only(true) }
-  before = screens(db, viewer, moderator, square)
-  _ = reply_to(() => week.save(owner, edit db, change))
-  after = screens(db, viewer, moderator, square)
-  proof_only(identical(before, after))
+  if is_for_the_grid(change, access.own_week(db, owner)) { return proof_only(true) }
+  before = copy db
+  _ = reply_to(() => make(owner, edit db, edit tx, change))
+  var replaced = copy before
+
+  // allow(lost-edit): it's only made to be compared.
+  if db.sealed_week(owner.id) is some(saved) { replaced.put_week(owner.id, saved) }
+  proof_only(identical(db, before) or identical(db, replaced))
 }
 
-// `week.save` is the only mutation that reads a week.
-pub fn anothers_week_changes_no_save(
+// Sending or withdrawing one reads a week too, so this shows that none of it goes to another table.
+pub fn result_for_the_grid_only_changes_reports(
   edit db: State,
+  edit tx: Tx,
+  tester: User,
+  change: Change,
+) -> ProofOnly<Bool> fails nothing {
+  claim result
+
+  if not is_for_the_grid(change, access.own_week(db, tester)) { return proof_only(true) }
+  var expected = copy db
+  _ = reply_to(() => make(tester, edit db, edit tx, change))
+
+  // allow(lost-edit): it's only made to be compared.
+  expected.reports = copy db.reports
+  proof_only(identical(db, expected))
+}
+
+pub fn anothers_week_changes_no_reply(
+  edit db: State,
+  edit tx: Tx,
   viewer: User,
-  change: Edit<List<week.PlaceHours>>,
+  change: Change,
   owner_id: Str,
   secret: Private<Week>,
 ) -> ProofOnly<Bool> fails nothing {
   claim result
 
   if viewer.id == owner_id { return proof_only(true) }
-  before = reply_to_save(db, viewer, change)
+  before = dry_run(viewer, db, edit tx, change)
   db.put_week(owner_id, secret)
-  after = reply_to_save(db, viewer, change)
+  after = dry_run(viewer, db, edit tx, change)
   proof_only(identical(before, after))
 }
 
-fn reply_to_save(
-  db: State,
-  viewer: User,
-  change: Edit<List<week.PlaceHours>>,
-) -> Reply<List<week.PlaceHours>> {
+// This has to include each mutation that src/main.stet allows to read a week.
+pub type Change =
+  | save_hours(Edit<List<week.PlaceHours>>)
+  | add_place(name: PlaceName, is_outdoors_only: Bool)
+  | rename_place(id: Text, name: Edit<PlaceName>)
+  | delete_place(Seen<own_places.OwnPlace>)
+  | tick(carrier_id: Text, is_ticked: Bool)
+  | report(square: Square, replaces: Seen<reports.OwnReport?>, call: TestCall)
+  | withdraw(square: Square, seen: Seen<reports.OwnReport?>)
+
+type Answer = rows(List<week.PlaceHours>) | text(Text) | done
+
+fn make(user: User, edit db: State, edit tx: Tx, change: Change) -> Answer {
+  match change {
+    :save_hours(rows) => return :rows(week.save(user, edit db, rows))
+    :add_place(name, is_outdoors_only) =>
+      return :text(own_places.add(user, edit db, name, is_outdoors_only))
+    :rename_place(id, name) => return :text(own_places.rename(user, edit db, id, name))
+    :delete_place(seen) => own_places.delete(user, edit db, seen)
+    :tick(carrier_id, is_ticked) => ticks.set(user, edit db, carrier_id, is_ticked)
+    :report(square, replaces, call) => reports.send(user, edit db, edit tx, square, replaces, call)
+    :withdraw(square, seen) => reports.withdraw(user, edit db, square, seen)
+  }
+
+  :done
+}
+
+// A result at a town place is meant to be seen. Its own claims say just what it saves.
+fn is_for_the_grid(change: Change, saved: Week) -> Bool {
+  match change {
+    :report(square, _, _) | :withdraw(square, _) => not saved.places.has(square.spot.place_id)
+    else => false
+  }
+}
+
+fn dry_run(user: User, db: State, edit tx: Tx, change: Change) -> Reply<Answer> {
   var scratch = copy db
 
   // allow(lost-edit): it's a dry run, for the sake of its reply.
-  reply_to(() => week.save(viewer, edit scratch, change))
+  reply_to(() => make(user, edit scratch, edit tx, change))
 }
 
 // This has to include each query that src/main.stet allows to read a week.
@@ -95,6 +158,7 @@ data Screens {
   square: Reply<reports.SquareReports>,
   week: Reply<List<week.PlaceHours>>,
   outlook: Reply<outlook.Outlook>,
+  own_places: Reply<List<own_places.OwnPlace>>,
   places: Reply<List<places.Place>>,
   carriers: Reply<List<carriers.Carrier>>,
   reports: Reply<List<moderation.ListedReport>>,
@@ -106,6 +170,7 @@ fn screens(db: State, viewer: User, moderator: Staff, square: Square) -> Screens
     square: reply_to(() => reports.in_square(viewer, db, square)),
     week: reply_to(() => week.mine(viewer, db)),
     outlook: reply_to(() => outlook.mine(viewer, db)),
+    own_places: reply_to(() => own_places.list(viewer, db)),
     places: reply_to(() => places.list(viewer, db)),
     carriers: reply_to(() => carriers.list(moderator, db)),
     reports: reply_to(() => moderation.reports(moderator, db)),

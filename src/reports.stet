@@ -3,7 +3,6 @@
 import calls { Seen }
 import time
 import server/backend { Tx, User }
-import server/private_rows { Private }
 import ../share/coverage { Square, Tally }
 import ../share/test_call { TestCall, has_begun }
 import ./access
@@ -87,7 +86,7 @@ export mutation send(
 
   report = Report { call, sent_at: tx.now }
   if week.places.has(square.spot.place_id) {
-    db.put_week(user.id, Private(user.id, with_result(week, square, report)))
+    access.save_own_week(edit db, user, with_result(week, square, report))
   } else {
     db.reports.put((SquareKey(square), user.id), report)
   }
@@ -104,14 +103,17 @@ export mutation withdraw(user: User, edit db: State, square: Square, seen: Seen<
   if mine is none { return }
   seen.check_unchanged(mine, message: changed_elsewhere)
   if week.places.has(square.spot.place_id) {
-    db.put_week(user.id, Private(user.id, with_result(week, square, none)))
+    access.save_own_week(edit db, user, with_result(week, square, none))
   } else {
     db.reports.remove((SquareKey(square), user.id))
   }
 }
 
 // The square is at one of the week's own places.
-fn with_result(take week: Week, square: Square, report: Report?) -> Week {
+fn with_result(week: Week, square: Square, report: Report?) -> Week {
+  claim result.places.has(square.spot.place_id) and own_result(result, square) == report
+  claim differs_only_in(week, result, square)
+
   var own = week.places.get(square.spot.place_id) else panic("the caller found this place")
   key = (square.spot.setting, copy square.carrier_id)
   if report is some(latest) { own.results[key] = latest } else { _ = own.results.swap_remove(key) }
@@ -139,8 +141,11 @@ spec fn changes_one_result(before: State, after: State, square: Square, tester_i
       and after.reports.differs_only_at(before.reports, (key_of(square), tester_id))
   }
 
-  identical(after.reports, before.reports)
-    and identical(week.hours, was.hours)
+  identical(after.reports, before.reports) and differs_only_in(was, week, square)
+}
+
+spec fn differs_only_in(was: Week, week: Week, square: Square) -> Bool {
+  identical(week.hours, was.hours)
     and identical(week.unticked, was.unticked)
     and (every id: Text {
       week.places.get(id)?.name == was.places.get(id)?.name
@@ -169,6 +174,8 @@ fn own_report(db: State, user: User, week: Week, square: Square) -> OwnReport? {
 
 // Another's own place gets the same refusal as one that's deleted, or never existed.
 fn check_is_listed(db: State, week: Week, square: Square) {
+  claim succeeds == is_square_for(db, week, square)
+
   spot = square.spot
   is_listed = week.places.get(spot.place_id)?.details().has(spot.setting) else db.lists_spot(spot)
   if not is_listed { fail calls.not_found("That spot is no longer listed.") }

@@ -1,6 +1,5 @@
 // Which carriers a resident compares. `outlook.mine` shows their choice.
 import server/backend { User }
-import server/private_rows { Private }
 import ./access
 import ./facts { week_of }
 import ./state { State, Week }
@@ -28,5 +27,5 @@ export mutation set(user: User, edit db: State, carrier_id: Text, is_ticked: Boo
     _ = week.unticked.add(carrier_id)
   }
 
-  db.put_week(user.id, Private(user.id, week))
+  access.save_own_week(edit db, user, week)
 }

@@ -1,7 +1,6 @@
 // A resident's weekly hours. No export takes a person's id, so there's no way to ask for another's.
 import calls { Edit }
 import server/backend { User }
-import server/private_rows { Private }
 import ../share/coverage { Setting, Spot }
 import ../share/hours {
   SpotHours, TypedHours, as_typed, from_typed, hundredths, whole_week, with_unit,
@@ -21,7 +20,7 @@ export query mine(user: User, db: State) -> List<PlaceHours> {
   claim succeeds and shows(db, week_of(db, user.id), result)
 
   week = access.own_week(db, user)
-  rows_for(week, access.places(db) + access.own_places(week))
+  rows_for(week, places_in_form(db, week))
 }
 
 export mutation save(
@@ -44,19 +43,9 @@ export mutation save(
   claim identical(before, Week { ..week_of(db, user.id), hours: before.hours })
 
   saved = access.own_week(db, user)
-  places = access.places(db) + access.own_places(saved)
+  places = places_in_form(db, saved)
   rows = change.over(rows_for(saved, places))
-  if not rows.all(row => db.places.has(row.place_id) or saved.places.has(row.place_id)) {
-    fail calls.not_found("There's no such place.")
-  }
-
-  // A town place may have had an indoor spot when its hours were entered, but an own one never did.
-  if rows.any(
-    row => saved.places.get(row.place_id)?.is_outdoors_only == true and from_typed(row.indoors) > 0
-  ) {
-    fail calls.invalid("That place is outdoors only.")
-  }
-
+  check_places(db, saved, rows)
   if has_repeats(rows) { fail calls.invalid("That lists a place twice.") }
   hours = hours_by_spot(rows)
   total = total_of(hours)
@@ -65,20 +54,19 @@ export mutation save(
   }
 
   week = Week { ..saved, hours }
-  db.put_week(user.id, Private(user.id, week))
+  access.save_own_week(edit db, user, week)
   rows_for(week, places)
 }
 
 spec fn is_valid(db: State, week: Week, rows: [PlaceHours]) -> Bool {
   rows.all_distinct(row => row.place_id)
-    and (every row in rows {
-      if week.places.get(row.place_id) is some(own) {
-        not own.is_outdoors_only or hundredths(row.indoors) == 0
-      } else {
-        db.places.row(row.place_id) is not none
-      }
-    })
+    and (every row in rows { is_at_a_place(db, week, row) })
     and typed_time(rows) <= 168 * 100
+}
+
+spec fn is_at_a_place(db: State, week: Week, row: PlaceHours) -> Bool {
+  own = week.places.get(row.place_id) else return db.places.row(row.place_id) is not none
+  not own.is_outdoors_only or hundredths(row.indoors) == 0
 }
 
 spec fn typed_time(rows: [PlaceHours]) -> Int {
@@ -118,6 +106,22 @@ spec fn is_row_of(week: Week, row: PlaceHours) -> Bool {
 
 spec fn field_for(week: Week, spot: Spot) -> TypedHours? { as_typed(try week.hours.get(spot)) }
 
+fn places_in_form(db: State, week: Week) -> List<(Text, state.Place)> {
+  claim every id: Text {
+    if db.places.row(id) is some(saved) {
+      any row in result { row.0 == id and row.1.is_retired == saved.is_retired }
+    }
+  }
+
+  claim every id: Text {
+    if week.places.has(id) {
+      any row in result { row.0 == id and not row.1.is_retired }
+    }
+  }
+
+  access.places(db) + access.own_places(week)
+}
+
 // A retired place keeps its row for as long as it has hours, so that they can be cleared.
 fn rows_for(week: Week, places: [(Text, state.Place)]) -> List<PlaceHours> {
   claim every row in result { is_row_of(week, row) }
@@ -135,6 +139,21 @@ fn rows_for(week: Week, places: [(Text, state.Place)]) -> List<PlaceHours> {
     if place.is_retired and indoors is none and outdoors is none { return none }
     some(PlaceHours { place_id, indoors, outdoors })
   })
+}
+
+fn check_places(db: State, week: Week, rows: [PlaceHours]) {
+  claim succeeds == (every row in rows { is_at_a_place(db, week, row) })
+
+  if not rows.all(row => db.places.has(row.place_id) or week.places.has(row.place_id)) {
+    fail calls.not_found("There's no such place.")
+  }
+
+  // A town place may have had an indoor spot when its hours were entered, but an own one never did.
+  if rows.any(
+    row => week.places.get(row.place_id)?.is_outdoors_only == true and from_typed(row.indoors) > 0
+  ) {
+    fail calls.invalid("That place is outdoors only.")
+  }
 }
 
 fn has_repeats(rows: [PlaceHours]) -> Bool {
