@@ -5,6 +5,7 @@ import ./account { joined }
 import ./main { play }
 import ./outlook
 import ./own_places { add_own, delete_own, enter_at, own_names, rename_own }
+import ./places { set_place_retired }
 import ./small_town { ann_in, entering, small_town, tested_town }
 import ./ticks
 import ./week { PlaceHours }
@@ -126,11 +127,43 @@ test "adding a place doesn't hide that another device has saved other hours" wit
   })
 }
 
+test "adding a place keeps the hours that I typed at one that's since been retired" with test_tabs {
+  play(() => {
+    town = tested_town()
+    tab = ann_in(town).open_tab("/week")
+    tab.type("Field outdoors", "3")
+    set_place_retired(town.admin, town.field, true)
+    wait(5s)
+    add_by_form(tab, "Home")
+    expect tab.value("Field outdoors") == "3" and tab.is_visible("44 of 168 hours")
+  })
+}
+
+test "a save that's held up until its place is deleted brings nothing back" with test_tabs {
+  play(() => {
+    ann = ann_in(tested_town())
+    home = add_own(ann, "Home")
+    tab = ann.open_tab("/week")
+    tab.type("Library indoors", "5")
+    tab.type("Home indoors (Only you)", "60")
+    tab.set_network(:late_request(5s))
+    tab.click("Save my week")
+    delete_own(ann, home)
+    tab.set_network(:ok)
+    wait(20s)
+    expect tab.address() == "/week" and tab.is_visible("40 of 168 hours")
+    tab.click("Save my week")
+    chart = ann.send(Server.outlook.mine())
+    expect chart.counted == 40 and chart.left_out == 0 and own_names(ann).is_empty()
+  })
+}
+
 test "hours that are typed at a place go with it, if it's deleted on another device"
     with test_tabs {
   play(() => {
     ann = ann_in(tested_town())
     home = add_own(ann, "Home")
+    enter_at(ann, PlaceHours { place_id: home, indoors: each(0.0, 50.0) })
     tab = ann.open_tab("/week")
     tab.type("Library indoors", "5")
     tab.type("Home indoors (Only you)", "60")

@@ -39,6 +39,7 @@ view WeekForm(saved: List<PlaceHours>, all_places: List<Place>, all_own: List<Ow
   var is_adding = false
   var renamed_id: Text? = none
   live is_begun = form_state.is_dirty("week")
+  live known_ids = Set.of(saved.map(row => row.place_id) + all_places.map(listed => listed.id))
   live total = Hours.units(@draft.sum(row => units_in(row.indoors) + units_in(row.outdoors)))
 
   // What's typed is kept off the device, which may be the library's, so leaving can lose it.
@@ -60,8 +61,7 @@ view WeekForm(saved: List<PlaceHours>, all_places: List<Place>, all_own: List<Ow
   task drop_deleted_rows {
     restart on saved
 
-    ids = saved.map(row => row.place_id) + all_places.map(listed => listed.id)
-    @draft.retain(row => ids.any(id => id == row.place_id.value()))
+    @draft.retain(row => row.place_id.value() is some(id) and @known_ids.has(id))
   }
 
   // The form takes a new or a missing row for someone else's change, and would stop the next save
@@ -70,7 +70,10 @@ view WeekForm(saved: List<PlaceHours>, all_places: List<Place>, all_own: List<Ow
     queue if running
 
     await next_draw()
-    if not @is_begun or hours_differ(@began_from, saved) { return }
+
+    // If another device or a moderator has changed a row too, that does call for asking.
+    has_other_news = @began_from.any(row => @known_ids.has(row.place_id) and not saved.has(row))
+    if not @is_begun or has_other_news { return }
     typed = copy @draft
     @began_from = saved
     await document.element("form#week").reset()
@@ -180,11 +183,6 @@ view WeekForm(saved: List<PlaceHours>, all_places: List<Place>, all_own: List<Ow
   if all_own.first_where(it => it.id == @renamed_id) is some(own) {
     <RenameOwnPlaceDialog own={own} on.close={@renamed_id = none}/>
   }
-}
-
-// Whether another device has saved new hours at a place that's in both, which does call for asking.
-fn hours_differ(earlier: [PlaceHours], later: [PlaceHours]) -> Bool {
-  earlier.any(row => later.any(other => other.place_id == row.place_id and other != row))
 }
 
 view HoursField(
