@@ -188,6 +188,7 @@ pub fn places_for(db: State, week: Week) -> List<(Text, Place)> {
 
   claim result.all_distinct(row => row.0)
 
+  if week.places.is_empty() { return listed_places(db) }  // They're already in order.
   if week.places.any((id, _) => db.places.has(id)) { panic("no town place's id has a dash") }
   (listed_places(db) + own_places(week)).sorted_by(((id, place)) => {
     name = place.details.name
