@@ -100,6 +100,8 @@ We chose these:
 - Hours are rounded to a hundredth. Time that isn't spent at a listed place, or my own, isn't counted.
 - My week has my own places above the town's, in the order that I added them. Indoor hours at one that's
   outdoors only are refused.
+- If I add or delete a place on another device while I'm typing hours, my next save is stopped once, to
+  say that the week has changed. Hours that I typed at a deleted place go with it.
 - My own spot is on Compare, and so can be tested, once I've saved hours there. Clearing those hours
   keeps its results.
 - With no carrier ticked, "Spot by spot" goes too.
