@@ -36,22 +36,16 @@ pub fn anothers_week_changes_no_screen(
   edit db: State,
   viewer: User,
   moderator: Staff,
-  square: Square,
+  asked: Query,
   owner_id: Str,
   secret: Private<Week>,
 ) -> ProofOnly<Bool> fails nothing {
   claim result
 
   if viewer.id == owner_id { return proof_only(true) }
-  before = screens(db, viewer, moderator, square)
+  before = reply_to(() => screen(db, viewer, moderator, asked))
   db.put_week(owner_id, secret)
-  after = screens(db, viewer, moderator, square)
-
-  // Taken one at a time, these are much quicker to prove.
-  prove identical(before.square, after.square)
-  prove identical(before.week, after.week)
-  prove identical(before.outlook, after.outlook)
-  prove identical(before.own_places, after.own_places)
+  after = reply_to(() => screen(db, viewer, moderator, asked))
   proof_only(identical(before, after))
 }
 
@@ -153,26 +147,27 @@ fn dry_run(user: User, db: State, edit tx: Tx, change: Change) -> Reply<Answer> 
 }
 
 // This has to include each query that src/main.stet allows to read a week.
-data Screens {
-  grid: Reply<grid.Grid>,
-  square: Reply<reports.SquareReports>,
-  week: Reply<List<week.PlaceHours>>,
-  outlook: Reply<outlook.Outlook>,
-  own_places: Reply<List<own_places.OwnPlace>>,
-  places: Reply<List<places.Place>>,
-  carriers: Reply<List<carriers.Carrier>>,
-  reports: Reply<List<moderation.ListedReport>>,
-}
+pub type Query = grid | square(Square) | week | outlook | own_places | places | carriers | reports
 
-fn screens(db: State, viewer: User, moderator: Staff, square: Square) -> Screens {
-  Screens {
-    grid: reply_to(() => grid.current(db)),
-    square: reply_to(() => reports.in_square(viewer, db, square)),
-    week: reply_to(() => week.mine(viewer, db)),
-    outlook: reply_to(() => outlook.mine(viewer, db)),
-    own_places: reply_to(() => own_places.list(viewer, db)),
-    places: reply_to(() => places.list(viewer, db)),
-    carriers: reply_to(() => carriers.list(moderator, db)),
-    reports: reply_to(() => moderation.reports(moderator, db)),
+type Screen =
+  | grid(grid.Grid)
+  | square(reports.SquareReports)
+  | week(List<week.PlaceHours>)
+  | outlook(outlook.Outlook)
+  | own_places(List<own_places.OwnPlace>)
+  | places(List<places.Place>)
+  | carriers(List<carriers.Carrier>)
+  | reports(List<moderation.ListedReport>)
+
+fn screen(db: State, viewer: User, moderator: Staff, asked: Query) -> Screen {
+  match asked {
+    :grid => :grid(grid.current(db))
+    :square(square) => :square(reports.in_square(viewer, db, square))
+    :week => :week(week.mine(viewer, db))
+    :outlook => :outlook(outlook.mine(viewer, db))
+    :own_places => :own_places(own_places.list(viewer, db))
+    :places => :places(places.list(viewer, db))
+    :carriers => :carriers(carriers.list(moderator, db))
+    :reports => :reports(moderation.reports(moderator, db))
   }
 }
