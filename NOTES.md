@@ -1,8 +1,9 @@
 # Notes
 
 ## Open questions
-- **Should a place of my own be able to become outdoors only later, or stop being so?** The ticket only
-  offers that for a new one, so a mistake means deleting the place, with its hours and results.
+- **Is it enough that a carrier's two figures only count the grid?** Retiring it also hides residents'
+  results at their own places, but counting those would break rule 1. So they're left out, and the
+  question says so.
 
 ## Rules that must always hold
 A *spot* is a place, either indoors or outdoors. A place is the town's, or one resident's own. The
@@ -12,7 +13,7 @@ carriers that I *compare* are the listed ones that I haven't unticked.
 |-|-|-|
 | A visitor | The town's places, the carriers and the grid | Accept an invitation, or sign in |
 | A resident | Also each result's date and note, and their own places, hours and chart | Report and withdraw their own results, keep their own places, enter their own hours, and tick carriers |
-| A moderator | Also who sent each result on the grid, and the accounts | Also list, edit and retire the town's places and carriers, remove results from the grid, and invite or disable residents |
+| A moderator | Also who sent each result on the grid, how much each town place and carrier is used, and the accounts | Also list, edit and retire the town's places and carriers, remove results from the grid, and invite or disable residents |
 | An admin | The same as a moderator | Also give roles, and disable moderators and other admins |
 
 1. Nobody else can see my weekly hours, my own places, my results there, my choice of carriers or
@@ -47,6 +48,10 @@ carriers that I *compare* are the listed ones that I haven't unticked.
     else. A screen that's out of date can't bring them back.
 16. Results at my own spots never reach the grid, its totals or Reports.
 17. Nothing on Compare claims anything about a carrier that I've unticked, and unticking loses no result.
+18. Town never retires anything until the moderator confirms, and then only the one that the question
+    named. Asking changes nothing, and retiring and then restoring loses nothing.
+19. That question says how many results retiring it would hide from the grid, and how many residents
+    sent those. Neither figure counts anyone or anything twice.
 
 ## Other rules
 The owner has settled these:
@@ -54,12 +59,17 @@ The owner has settled these:
 - Moderators see who sent each result on the grid, so that they can stop a prankster. Whenever "Where
   to test next" names a town spot, it says what that gives away. A result that's sent from there is like
   any other. At my own spots, that card and the form say that only I see the test.
-- My own place is marked "Only you" wherever it's shown. A new one can be outdoors only. Deleting one
-  asks first. Adding, renaming or deleting one keeps the other hours that I've typed.
+- My own place is marked "Only you" wherever it's shown. It's outdoors only, or not, for as long as I
+  keep it. Deleting one asks first. Adding, renaming or deleting one keeps the other hours that I've typed.
 - Every carrier begins ticked, even one that's listed later. My choice is kept with my account, through
   a carrier's being renamed, retired or restored. The unticked ones are named beside the verdict.
 - If unticking leaves fewer than two carriers, there's no verdict. With none, there's no chart and no
   spot to test.
+- The question before retiring has the figures as they are when it opens. They count testers of any
+  role, even disabled ones. They leave out results that were replaced, withdrawn or removed, and those
+  already hidden by a retired place or carrier, or by a place's being outdoors only.
+- "Cancel" and Escape change nothing. If another moderator edits or retires it while the question is
+  open, confirming changes nothing, and says that it has changed. Restoring doesn't ask.
 - A retired twin may be restored, so that both are listed again.
 - A begun report's sheet goes without asking if its spot or carrier is retired, or its place is deleted.
   The page says why, and quotes the note.
@@ -105,4 +115,7 @@ We chose these:
 - My own spot is on Compare, and so can be tested, once I've saved hours there. Clearing those hours
   keeps its results.
 - With no carrier ticked, "Spot by spot" goes too.
+- Hours at a place don't count as using it, since they're private. The question before retiring says so.
+- A change that's made while that question is open stops it even if it has been undone, as by retiring
+  and restoring. One from before it opened doesn't, if Town had shown it, and nor does a new result.
 - A disabled resident's results go on counting until a moderator removes them.
