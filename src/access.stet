@@ -128,6 +128,8 @@ pub fn signed_reports(db: State, _: Staff) -> List<((SquareKey, Text), Report)> 
   db.reports.all().to_list()
 }
 
+pub fn signed_keys(db: State, _: Staff) -> List<(SquareKey, Text)> { db.reports.all().keys() }
+
 pub fn signed_report(db: State, _: Staff, key: (SquareKey, Text)) -> Report? { db.reports.get(key) }
 
 // ## Weeks

@@ -167,6 +167,7 @@ fn set_up_users(name: Str) -> Customer {
       "/_calls/people/*",
       "/_calls/carriers/*",
       "/_calls/moderation/*",
+      "/_calls/usage/*",
       "/_calls/places/* except /_calls/places/list",
     ],
     refused: [(signed_out, "/_calls/account/my_name"), (clerk, only_for_admins)],

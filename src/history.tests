@@ -18,6 +18,7 @@ import ./places { set_outdoors_only, set_place_retired }
 import ./reports { OwnReport }
 import ./small_town { entering, small_town }
 import ./ticks
+import ./usage { Listing, Usage }
 import ./week { PlaceHours }
 
 // ## The model
@@ -104,6 +105,13 @@ fn Model.time_with(self, visits: [Visit], carrier_id: Str, status: Status) -> In
     .sum(it => it.hundredths)
 }
 
+fn Model.usage(self, is_asked_about: fn(Square) -> Bool) -> Usage {
+  on_the_grid = @all_spots().filter(spot => @lists(spot)).flat_map(spot => @squares_at(spot))
+  squares = on_the_grid.filter(is_asked_about)
+  counts = [0, 1, 2].map(tester => squares.count(square => @last_call(tester, square) is not none))
+  Usage { residents: counts.count(it => it > 0), results: counts.sum() }
+}
+
 fn standing_of(own: Range, all: [Range]) -> Standing {
   rivals = all.filter(it => it != own)
   if rivals.any(it => it.most < own.least) { return :beaten }
@@ -166,6 +174,16 @@ fn compare_chart(shown: Outlook, model: Model, resident: Int) {
   }
 
   expect shown.to_test?.spot == to_test
+}
+
+fn compare_usage(moderator: TestClient, model: Model) {
+  for id in model.places {
+    expect moderator.send(Server.usage.of(:place(id))) == model.usage(it => it.spot.place_id == id)
+  }
+
+  for id in model.carriers {
+    expect moderator.send(Server.usage.of(:carrier(id))) == model.usage(it => it.carrier_id == id)
+  }
 }
 
 // ## What can happen
@@ -347,7 +365,8 @@ fn World.take_step(edit self, edit rng: random.Rng) {
   }
 }
 
-test "the grid and everyone's charts always agree with a plain model of the town" with scenarios {
+test "the grid, the charts and the usage figures always agree with a plain model of the town"
+    with scenarios {
   set_time_limit(5m)
   seed = each(1..=6)
   play(() => {
@@ -355,6 +374,7 @@ test "the grid and everyone's charts always agree with a plain model of the town
     for _ in 0..250 {
       world.take_step(edit rng)
       compare_grid(anonymous().send(Server.grid.current()), world.model)
+      compare_usage(world.admin, world.model)
       for i, resident in world.residents {
         compare_chart(resident.send(Server.outlook.mine()), world.model, i)
       }

@@ -14,6 +14,7 @@ import ./reports
 import ./reset
 import ./state { database }
 import ./ticks
+import ./usage
 import ./week
 
 // `state.store_options` limits each account's changes. Nothing limits reads.
@@ -36,6 +37,7 @@ pub fn add(edit router: backend.Router) {
   reports.add_routes(edit router)
   reset.add_routes(edit router)
   ticks.add_routes(edit router)
+  usage.add_routes(edit router)
   week.add_routes(edit router)
   backend.add_sign_out(edit router, database)
   router.background(() => account_mail.send_codes(database))
