@@ -7,10 +7,10 @@ import ./state { State }
 
 pub type CarrierName = state.CarrierName
 
-pub data Carrier { key id: Text, name: CarrierName, is_retired: Bool }
+pub data Carrier { key id: Text, name: CarrierName, is_retired: Bool, revision: Size }
 
 fn shown(id: Str, saved: state.Carrier) -> Carrier {
-  Carrier { id, name: saved.name, is_retired: saved.is_retired }
+  Carrier { id, name: saved.name, is_retired: saved.is_retired, revision: saved.revision }
 }
 
 export query list(_: Staff, db: State) -> List<Carrier> {
@@ -32,8 +32,9 @@ export mutation rename(
 ) -> CarrierName {
   saved = access.carrier(db, id)
   name = change.over(saved.name)
-  if name != saved.name { check_new_name(db, id, name) }
-  db.carriers.put(id, state.Carrier { ..saved, name })
+  if name == saved.name { return name }
+  check_new_name(db, id, name)
+  db.carriers.put(id, state.Carrier { ..saved, name, revision: saved.revision + 1 })
   name
 }
 
@@ -41,7 +42,7 @@ export mutation set_retired(_: Staff, edit db: State, seen: Seen<Carrier>, is_re
   id = seen.value.id
   saved = access.carrier(db, id)
   seen.check_unchanged(shown(id, saved))
-  db.carriers.put(id, state.Carrier { ..saved, is_retired })
+  db.carriers.put(id, state.Carrier { ..saved, is_retired, revision: saved.revision + 1 })
 }
 
 fn check_new_name(db: State, id: Str, name: Str) {

@@ -46,6 +46,29 @@ test "a carrier that's added several times at once is listed once" {
   })
 }
 
+test "a late decision to retire a carrier is refused, even if the change since has been undone" {
+  was_retired = each(true, false)
+  play(() => {
+    admin = signed_in("admin")
+    id = admin.send(Server.carriers.add("Summit"))
+    seen = Seen.of(admin.send(Server.carriers.list())[0])
+    if was_retired {
+      for is_retired in [true, false] { set_carrier_retired(admin, id, is_retired) }
+    } else {
+      _ = admin.send(Server.carriers.rename(id, Edit.of("Summit", "Peak")))
+      _ = admin.send(Server.carriers.rename(id, Edit.of("Peak", "Summit")))
+    }
+
+    expect admin.send(Server.carriers.set_retired(seen, true)) fails e
+      and e.code == "changed_elsewhere"
+
+    // A save that changes nothing doesn't stop one.
+    seen_again = Seen.of(admin.send(Server.carriers.list())[0])
+    _ = admin.send(Server.carriers.rename(id, Edit.of("Summit", "Summit")))
+    expect admin.send(Server.carriers.set_retired(seen_again, true)) succeeds
+  })
+}
+
 test "residents can't change the carriers" {
   play(() => {
     (admin, ann) = (signed_in("admin"), joined("ann"))

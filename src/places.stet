@@ -6,10 +6,10 @@ import ./access
 import ./naming
 import ./state { State }
 
-pub data Place { key id: Text, details: PlaceDetails, is_retired: Bool }
+pub data Place { key id: Text, details: PlaceDetails, is_retired: Bool, revision: Size }
 
 fn shown(id: Str, saved: state.Place) -> Place {
-  Place { id, details: saved.details, is_retired: saved.is_retired }
+  Place { id, details: saved.details, is_retired: saved.is_retired, revision: saved.revision }
 }
 
 // This has the retired places too, where a resident may still have hours.
@@ -32,8 +32,9 @@ export mutation update(
 ) -> PlaceDetails {
   saved = access.place(db, id)
   details = change.over(saved.details)
+  if details == saved.details { return details }
   if details.name != saved.details.name { check_new_name(db, id, details.name) }
-  db.places.put(id, state.Place { ..saved, details })
+  db.places.put(id, state.Place { ..saved, details, revision: saved.revision + 1 })
   details
 }
 
@@ -41,7 +42,7 @@ export mutation set_retired(_: Staff, edit db: State, seen: Seen<Place>, is_reti
   id = seen.value.id
   saved = access.place(db, id)
   seen.check_unchanged(shown(id, saved))
-  db.places.put(id, state.Place { ..saved, is_retired })
+  db.places.put(id, state.Place { ..saved, is_retired, revision: saved.revision + 1 })
 }
 
 fn check_new_name(db: State, id: Str, name: Str) {

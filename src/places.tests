@@ -83,6 +83,30 @@ test "a moderator whose screen is out of date can't undo another's edit of a pla
   })
 }
 
+test "a late decision to retire a place is refused, even if the change since has been undone" {
+  was_retired = each(true, false)
+  play(() => {
+    admin = signed_in("admin")
+    id = add_place(admin, "Library")
+    seen = Seen.of(admin.send(Server.places.list())[0])
+    for is_on in [true, false] {
+      if was_retired {
+        set_place_retired(admin, id, is_on)
+      } else {
+        set_outdoors_only(admin, id, is_on)
+      }
+    }
+
+    expect admin.send(Server.places.set_retired(seen, true)) fails e
+      and e.code == "changed_elsewhere"
+
+    // A save that changes nothing doesn't stop one.
+    seen_again = Seen.of(admin.send(Server.places.list())[0])
+    set_outdoors_only(admin, id, false)
+    expect admin.send(Server.places.set_retired(seen_again, true)) succeeds
+  })
+}
+
 test "residents and visitors can't change the places" with test_tabs {
   play(() => {
     (admin, ann) = (signed_in("admin"), joined("ann"))

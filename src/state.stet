@@ -16,7 +16,8 @@ import ./roles { Role }
 pub type UserName = Text
   where not it.is_blank() and it.char_count() <= 100, "Enter a name of up to 100 characters."
 
-pub data Place { details: PlaceDetails, is_retired: Bool = false }
+// `revision` counts its changes, so that a late decision is refused even if they've been undone.
+pub data Place { details: PlaceDetails, is_retired: Bool = false, revision: Size = 0 }
 
 // This isn't unique, or a town that already has twins wouldn't open. `State.rules` stops new ones.
 pub data PlaceIndexes { name_key: store.Index<Text> }
@@ -29,7 +30,7 @@ pub type CarrierName = Text
   where not unicode.trim(it).is_empty() and it.char_count() <= 30,
     "Enter a name of up to 30 characters."
 
-pub data Carrier { name: CarrierName, is_retired: Bool = false }
+pub data Carrier { name: CarrierName, is_retired: Bool = false, revision: Size = 0 }
 
 pub data CarrierIndexes { name_key: store.Index<Text> }
 
