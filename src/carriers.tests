@@ -21,6 +21,7 @@ test "a moderator lists, renames, retires and restores a carrier" with test_tabs
 
     expect tab.is_visible("That carrier is already listed.")
     tab.click("Retire Summit")
+    tab.click("Retire")
     expect tab.is_visible("Retired")
 
     tab.click("Rename Prarie")

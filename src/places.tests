@@ -42,6 +42,7 @@ test "a moderator lists, edits, retires and restores a place" with test_tabs {
     expect tab.is_visible("Mill Road") and tab.texts(css(".badge")) == ["Outdoors only"]
 
     tab.click("Retire Library")
+    tab.click("Retire")
     expect tab.is_visible("Retired")
     tab.click("Restore Library")
     expect not tab.is_visible("Retired")

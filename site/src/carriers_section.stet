@@ -1,7 +1,7 @@
 // Where a moderator lists, renames and retires carriers.
-import calls
 import editing { Draft }
 import ../../src/carriers { Carrier }
+import ./retire_button { RetireButton }
 
 pub view CarriersSection(all: List<Carrier>) {
   <section aria-label="Carriers">
@@ -26,8 +26,6 @@ pub view CarriersSection(all: List<Carrier>) {
 }
 
 view CarrierRow(carrier: Carrier) {
-  live decision = calls.deciding_on(carrier)
-  live verb = if carrier.is_retired { "Restore" } else { "Retire" }
   var is_editing = false
 
   <li tabindex="-1">
@@ -39,13 +37,15 @@ view CarrierRow(carrier: Carrier) {
       <button class="ghost small" aria-label="Rename {carrier.name}" on.click={@is_editing = true}>
         "Rename"
       </button>
-      <button
-        class="ghost small"
-        aria-label="{@verb} {carrier.name}"
-        on.click={await Server.carriers.set_retired(@decision.seen, not carrier.is_retired)}
-      >
-        {@verb}
-      </button>
+      <RetireButton
+        shown={carrier}
+        name={carrier.name}
+        listing={:carrier(carrier.id)}
+        is_retired={carrier.is_retired}
+        revision={carrier.revision}
+        on.retire={await Server.carriers.set_retired(value, true)}
+        on.restore={await Server.carriers.set_retired(value, false)}
+      />
     }
   </li>
 }

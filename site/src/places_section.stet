@@ -1,5 +1,4 @@
 // Where a moderator lists, edits and retires places.
-import calls
 import editing { Draft }
 import icons { Icon }
 import widgets/dialog
@@ -7,6 +6,7 @@ import ../../share/place { PlaceDetails, PlaceKind }
 import ../../src/places { Place }
 import ./layout { Field }
 import ./place_label { PlaceLabel }
+import ./retire_button { RetireButton }
 
 pub view PlacesSection(all: List<Place>) {
   var is_adding = false
@@ -31,8 +31,6 @@ pub view PlacesSection(all: List<Place>) {
 }
 
 view PlaceRow(listed: Place) {
-  live decision = calls.deciding_on(listed)
-  live verb = if listed.is_retired { "Restore" } else { "Retire" }
   var is_editing = false
 
   <li>
@@ -49,13 +47,15 @@ view PlaceRow(listed: Place) {
     >
       "Edit"
     </button>
-    <button
-      class="ghost small"
-      aria-label="{@verb} {listed.details.name}"
-      on.click={await Server.places.set_retired(@decision.seen, not listed.is_retired)}
-    >
-      {@verb}
-    </button>
+    <RetireButton
+      shown={listed}
+      name={listed.details.name}
+      listing={:place(listed.id)}
+      is_retired={listed.is_retired}
+      revision={listed.revision}
+      on.retire={await Server.places.set_retired(value, true)}
+      on.restore={await Server.places.set_retired(value, false)}
+    />
     if @is_editing {
       <EditPlaceDialog listed={listed} on.close={@is_editing = false}/>
     }
