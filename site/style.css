@@ -13,6 +13,9 @@
 .town-lists { --column-width: 22rem }
 .short-form { max-width: 28rem }
 
+/* A question's title has a name in it, which may be one word that's wider than a phone. */
+dialog.confirm h2 { overflow-wrap: anywhere }
+
 .findings { --gap: 1rem; align-items: stretch }
 .finding { display: grid; align-content: start; gap: 0.5rem }
 .finding > * { margin: 0; overflow-wrap: anywhere }

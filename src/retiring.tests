@@ -219,3 +219,35 @@ test "with no connection, nothing is asked or retired" {
     expect_figures(tab, "School", residents: 2, results: 4)
   })
 }
+
+// The box of `target` is inside the window, from top to bottom as well.
+fn is_in_view(tab: BrowserTab, target: Str, width: Int, height: Int) -> Bool {
+  box = tab.bounding_box(target)
+  0.0 <= box.x <= F64(width) - box.width and 0.0 <= box.y <= F64(height) - box.height
+}
+
+test "on a phone, the question shows the name, both figures and both buttons" {
+  set_time_limit(2m)
+  (width, height) = each((390, 844), (320, 568))
+  play(() => {
+    (UsedTown { town, bo, .. }, mill) = (used_town(), "Miller's Feed and Farm Supply")
+    report(bo, square_at(add_place(town.admin, mill), :indoors, town.summit), :worked)
+    _ = add_place(town.admin, "W".repeat(60))
+    _ = town.admin.send(Server.carriers.add("M".repeat(30)))
+    tab = moderators_tab()
+    tab.resize(width, height)
+    for name in [copy mill, "W".repeat(60), "M".repeat(30)] {
+      words = ask(tab, name)
+      if name == mill {
+        expect words.contains("1 resident uses") and words.contains("1 result ")
+      }
+
+      expect not tab.overflows_horizontally(css("html, dialog[open], dialog[open] *"))
+      for target in [css("dialog[open] h2"), css("dialog[open] p"), "Cancel", "Retire"] {
+        expect is_in_view(tab, target, width, height)
+      }
+
+      tab.click("Cancel")
+    }
+  })
+}
