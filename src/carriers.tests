@@ -3,6 +3,7 @@ import test_tabs { css }
 import server/scenarios { TestClient }
 import ./account { joined, signed_in }
 import ./main { play }
+import ./people { invited }
 
 with scenarios
 
@@ -67,6 +68,18 @@ test "a late decision to retire a carrier is refused, even if the change since h
     seen_again = Seen.of(admin.send(Server.carriers.list())[0])
     _ = admin.send(Server.carriers.rename(id, Edit.of("Summit", "Summit")))
     expect admin.send(Server.carriers.set_retired(seen_again, true)) succeeds
+  })
+}
+
+test "of several moderators who confirm at once, one retires it, and the rest are told so" {
+  play(() => {
+    admin = signed_in("admin")
+    moderators = ["mo", "jo", "flo"].map(name => invited(name, :moderator).0)
+    _ = admin.send(Server.carriers.add("Summit"))
+    retiring = Server.carriers.set_retired(Seen.of(admin.send(Server.carriers.list())[0]), true)
+    replies = tasks.map_index(3, i => moderators[i].post_call(retiring))
+    expect replies.count(reply => reply.contains("changed_elsewhere")) == 2
+    expect admin.send(Server.carriers.list())[0].is_retired
   })
 }
 
