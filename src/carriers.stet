@@ -39,6 +39,24 @@ export mutation rename(
 }
 
 export mutation set_retired(_: Staff, edit db: State, seen: Seen<Carrier>, is_retired: Bool) {
+  // Only the one that the moderator saw changes, and only if it's still as they saw it.
+  claim every other: Text {
+    other == seen.value.id or identical(db.carriers.row(other), (old db).carriers.row(other))
+  }
+
+  claim identical(db.places, (old db).places) and identical(db.reports, (old db).reports)
+  claim succeeds
+    == ((old db).carriers.row(seen.value.id) is some(was)
+      and was.name == seen.value.name
+      and was.is_retired == seen.value.is_retired
+      and was.revision == seen.value.revision)
+  claim if succeeds {
+    db.carriers.row(seen.value.id) is some(now)
+      and now.name == seen.value.name
+      and now.is_retired == is_retired
+      and now.revision > seen.value.revision
+  }
+
   id = seen.value.id
   saved = access.carrier(db, id)
   seen.check_unchanged(shown(id, saved))

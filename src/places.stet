@@ -39,6 +39,24 @@ export mutation update(
 }
 
 export mutation set_retired(_: Staff, edit db: State, seen: Seen<Place>, is_retired: Bool) {
+  // Only the one that the moderator saw changes, and only if it's still as they saw it.
+  claim every other: Text {
+    other == seen.value.id or identical(db.places.row(other), (old db).places.row(other))
+  }
+
+  claim identical(db.carriers, (old db).carriers) and identical(db.reports, (old db).reports)
+  claim succeeds
+    == ((old db).places.row(seen.value.id) is some(was)
+      and was.details == seen.value.details
+      and was.is_retired == seen.value.is_retired
+      and was.revision == seen.value.revision)
+  claim if succeeds {
+    db.places.row(seen.value.id) is some(now)
+      and now.details == seen.value.details
+      and now.is_retired == is_retired
+      and now.revision > seen.value.revision
+  }
+
   id = seen.value.id
   saved = access.place(db, id)
   seen.check_unchanged(shown(id, saved))

@@ -18,6 +18,7 @@ import ./places
 import ./reports
 import ./state { State, Week }
 import ./ticks
+import ./usage
 import ./week
 
 type Reply<T> = answered(T) | refused(CallError) | failed(error.Error)
@@ -147,7 +148,16 @@ fn dry_run(user: User, db: State, edit tx: Tx, change: Change) -> Reply<Answer> 
 }
 
 // This has to include each query that src/main.stet allows to read a week.
-pub type Query = grid | square(Square) | week | outlook | own_places | places | carriers | reports
+pub type Query =
+  | grid
+  | square(Square)
+  | week
+  | outlook
+  | own_places
+  | places
+  | carriers
+  | reports
+  | usage(usage.Listing)
 
 type Screen =
   | grid(grid.Grid)
@@ -158,6 +168,7 @@ type Screen =
   | places(List<places.Place>)
   | carriers(List<carriers.Carrier>)
   | reports(List<moderation.ListedReport>)
+  | usage(usage.Usage)
 
 fn screen(db: State, viewer: User, moderator: Staff, asked: Query) -> Screen {
   match asked {
@@ -169,5 +180,6 @@ fn screen(db: State, viewer: User, moderator: Staff, asked: Query) -> Screen {
     :places => :places(places.list(viewer, db))
     :carriers => :carriers(carriers.list(moderator, db))
     :reports => :reports(moderation.reports(moderator, db))
+    :usage(listing) => :usage(usage.of(moderator, db, listing))
   }
 }
