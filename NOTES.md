@@ -52,10 +52,14 @@ carriers that I *compare* are the listed ones that I haven't unticked.
     named. Asking changes nothing, and retiring and then restoring loses nothing.
 19. That question says how many results retiring it would hide from the grid, and how many residents
     sent those. Neither figure counts anyone or anything twice.
+20. Nobody joins by an invitation whose sender has since been disabled or demoted, unless it's from a
+    release that didn't record its sender.
 
 ## Other rules
 The owner has settled these:
 - Residents join by invitation only, and the sign-in screen says to ask a town moderator for one.
+- An invitation belongs to whoever last sent it. Disabling them, or giving them any lower role, withdraws
+  it unless it has been accepted, and frees its address. Enabling or promoting them doesn't bring it back.
 - Moderators see who sent each result on the grid, so that they can stop a prankster. Whenever "Where
   to test next" names a town spot, it says what that gives away. A result that's sent from there is like
   any other. At my own spots, that card and the form say that only I see the test.

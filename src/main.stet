@@ -85,6 +85,11 @@ claim never uses members.sign_up_as_guest
 claim never uses members.add_admin_from_env
 claim never uses password_reset.invite_by_hand
 
+// Whatever shuts someone out has to withdraw their invitations. An invitee hasn't sent any.
+claim never uses members.disable except [people.set_disabled]
+claim never uses members.set_role except [people.set_role, people.Invitation.save]
+claim never uses members.remove_account
+
 fn main() {
   system.private_file_modes()  // so that this machine's other users can't read what it saves
   host = settings.host("HOST") else "127.0.0.1"

@@ -84,6 +84,9 @@ pub type State {
   // By user id. Show these to others, and not email addresses.
   pub names: store.Table<Text, UserName> = store.Table(),
 
+  // By user id, the id of whoever last invited them. Earlier releases didn't record that.
+  pub inviters: store.Table<Text, Text> = store.Table(),
+
   // These are by their own ids.
   pub places: store.Table<Text, Place, store.InMemory, PlaceIndexes> = store.Table(),
   pub carriers: store.Table<Text, Carrier, store.InMemory, CarrierIndexes> = store.Table(),
@@ -135,11 +138,21 @@ pub State is saved_state.Stored {
   // This runs after every change, whichever mutation, job or sign-up made it. If a rule is broken,
   // nothing is saved. Each `proved require` also proves that no mutation ever breaks its rule.
   fn rules(before: State, after: State, edit tx: saved_state.Tx) {
-    State { names, places, carriers, reports, weeks } = after
+    State { names, inviters, places, carriers, reports, weeks } = after
     is_moderator = tx.role >= Role.moderator.rank()
 
     only_own_name = names.all_changes(before.names, (member_id, _, _) => member_id == tx.user_id)
     tx.guard_rule("only a moderator can set someone else's name", only_own_name or is_moderator)
+
+    sent_in_own_name = inviters.all_changes(before.inviters, (_, _, inviter_id) => {
+      is_moderator and (inviter_id is none or inviter_id == tx.user_id)
+    })
+
+    kept_inviters = tx.keeps_rule(
+      "an invitation is in its sender's name, and only a moderator changes that",
+      sent_in_own_name,
+    )
+    proved require kept_inviters
 
     town_is_moderated = places.all_changes(
       before.places,

@@ -30,6 +30,7 @@ fn small_town() -> State {
   town.carriers.insert("bygone", Carrier { name: "Bygone", is_retired: true })
   town.reports.insert(key_for("ann"), report_on(-5))
   town.put_week("ann", Private("ann", Week {}))
+  town.inviters.insert("yan", "zed")
   town
 }
 
@@ -46,6 +47,15 @@ test "only a moderator can set someone else's name" {
   expect is_allowed("ann", town => town.names.put("ann", "Ann"))
   expect not is_allowed("bo", town => town.names.put("ann", "Ann"))
   expect is_allowed("mo", :moderator, town => town.names.put("ann", "Ann"))
+}
+
+test "an invitation is in its sender's name, and only a moderator changes that" {
+  id = each("yan", "uma")
+  expect is_allowed("mo", :moderator, town => town.inviters.put(id, "mo"))
+  expect not is_allowed("mo", :admin, town => town.inviters.put(id, "ann"))
+  expect not is_allowed("ann", town => town.inviters.put(id, "ann"))
+  expect is_allowed("mo", :moderator, town => town.inviters.remove("yan"))
+  expect not is_allowed("ann", town => town.inviters.remove("yan"))
 }
 
 test "only a moderator changes the places, and never deletes one" {

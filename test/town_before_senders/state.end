@@ -1,0 +1,2 @@
+
+1421523491 29858 56 2 4981
