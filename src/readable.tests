@@ -1,0 +1,189 @@
+// Notes, directions and messages can be read in full, and choices tapped, as Chromium draws them.
+import calls { Edit }
+import test_tabs { BoundingBox, BrowserTab, css }
+import server/scenarios { TestClient }
+import ../share/coverage { square_at }
+import ../share/place { PlaceDetails }
+import ./account { joined }
+import ./carriers
+import ./main { play }
+import ./own_places { add_own, enter_at, own_names, rename_own }
+import ./places
+import ./small_town { ann_in, report, small_town }
+import ./week { PlaceHours }
+import ./reports
+
+with scenarios
+
+const widths: [Int] = [320, 390, 1280]
+
+fn open_at(person: TestClient, address: Str, width: Int) -> BrowserTab {
+  tab = person.open_tab(address)
+  tab.resize(width, 844)
+  expect fits_window(tab)  // Asking this has the whole test run in Chromium.
+  tab
+}
+
+fn fits_window(tab: BrowserTab) -> Bool { not tab.overflows_horizontally(css("html")) }
+
+fn is_inside(inner: BoundingBox, outer: BoundingBox) -> Bool {
+  outer.x - 1.0 <= inner.x
+    and inner.x + inner.width <= outer.x + outer.width + 1.0
+    and outer.y - 1.0 <= inner.y
+    and inner.y + inner.height <= outer.y + outer.height + 1.0
+}
+
+// `tab.texts` gives words that are cut off too, so this goes by the layout.
+fn can_read(tab: BrowserTab, selector: Str, words: Str) -> Bool {
+  target = css(selector, showing: words)
+  (box, page) = (tab.bounding_box(target), tab.bounding_box(css("html")))
+  fits_window(tab)
+    and not tab.overflows_horizontally(target)
+    and 0.0 <= box.x <= page.width - box.width
+}
+
+// A test's finger can land on a button that's clipped, so this first looks for both in the message.
+fn choose(tab: BrowserTab, theirs: Str, choice: Str) {
+  expect can_read(tab, ".field-error", "“{theirs}”")
+  message = tab.bounding_box(css(".field-error", showing: "“{theirs}”"))
+  expect ["Keep mine", "Use theirs"].all(it => is_inside(tab.bounding_box(it), message))
+  tab.tap(choice)
+}
+
+fn indoor_hours(resident: TestClient) -> List<F64> {
+  resident.send(Server.week.mine()).filter_map(row => row.indoors)
+}
+
+test "Ann reads the 40 that her other device saved, and taps either choice" with test_tabs {
+  set_time_limit(2m)
+  (width, (choice, kept)) = (each(widths), each(("Keep mine", 30.0), ("Use theirs", 40.0)))
+  play(() => {
+    town = small_town()
+    ann = ann_in(town)
+    tab = open_at(ann, "/week", width)
+    tab.type("Library indoors", "9")
+    tab.type("School indoors", "30")
+    enter_at(ann, PlaceHours { place_id: town.school, indoors: 40 })
+    tab.tap("Save my week")
+    expect indoor_hours(ann) == [6, 40]
+    choose(tab, "40", choice)
+    tab.tap("Save my week")
+    expect indoor_hours(ann) == [9, kept]
+  })
+}
+
+test "both messages about hours that don't fit can be read" with test_tabs {
+  width = each(widths)
+  play(() => {
+    tab = open_at(ann_in(small_town()), "/week", width)
+    tab.type("School indoors", "1,5")
+    tab.type("School outdoors", "200")
+    tab.tap("Save my week")
+    expect can_read(tab, ".field-error", "Enter a number")
+    expect can_read(tab, ".field-error", "Enter from 0 to 168 hours.")
+  })
+}
+
+test "a moderator reads a carrier's other new name, and keeps his own" with test_tabs {
+  width = each(widths)
+  play(() => {
+    town = small_town()
+    tab = open_at(town.admin, "/town", width)
+    tab.tap("Rename Summit")
+    tab.type("Carrier's name", "Summit Mobile")
+    _ = town.admin.send(Server.carriers.rename(town.summit, Edit.of("Summit", "Summit Wireless")))
+    tab.tap("Save")
+    choose(tab, "Summit Wireless", "Keep mine")
+    tab.tap("Save")
+    expect town.admin.send(Server.carriers.list())[1].name == "Summit Mobile"
+  })
+}
+
+test "a moderator reads a place's other new name, and keeps his own" with test_tabs {
+  width = each(widths)
+  play(() => {
+    town = small_town()
+    tab = open_at(town.admin, "/town", width)
+    tab.tap("Edit School")
+    tab.type("Name", "High School")
+    renaming = Edit.of(PlaceDetails { name: "School" }, PlaceDetails { name: "Grade School" })
+    _ = town.admin.send(Server.places.update(town.school, renaming))
+    tab.tap("Save")
+    choose(tab, "Grade School", "Keep mine")
+    tab.tap("Save")
+    expect town.admin.send(Server.places.list())[1].details.name == "High School"
+  })
+}
+
+test "Ann reads her own place's other new name, and keeps this device's" with test_tabs {
+  width = each(widths)
+  play(() => {
+    ann = joined("ann")
+    home = add_own(ann, "Home")
+    tab = open_at(ann, "/week", width)
+    tab.tap("Rename Home")
+    tab.type("Name", "Ranch")
+    rename_own(ann, home, "Farmhouse")
+    tab.tap("Save")
+    choose(tab, "Farmhouse", "Keep mine")
+    tab.tap("Save")
+    expect own_names(ann) == ["Ranch"]
+  })
+}
+
+const to_grange = "Two miles north on County Road 12, then left at the grain elevator, by the creek"
+
+test "the longest directions can be read on My week, clear of its fields" with test_tabs {
+  width = each(widths)
+  play(() => {
+    town = small_town()
+    listed: List<(Text, Text)> = [("Grange", to_grange), ("Mill", "w".repeat(80))]
+    for (name, directions) in listed {
+      _ = town.admin.send(Server.places.add(PlaceDetails { name, directions }))
+    }
+
+    tab = open_at(ann_in(town), "/week", width)
+    fields = tab.bounding_boxes(css(".hours label"))
+    for (_, directions) in listed {
+      expect can_read(tab, "small", directions)
+      box = tab.bounding_box(css("small", text: directions))
+      expect not fields.any(field => field.overlaps(box))
+    }
+
+    window = BoundingBox { x: 0, y: 0, width: F64(width), height: 844 }
+    expect tab.bounding_boxes(css("nav a")).all(link => is_inside(link, window))
+    _ = open_at(town.admin, "/", width)
+    _ = open_at(town.admin, "/town", width)
+  })
+}
+
+const by_window = "Worked by the north window of the gym, but drops anywhere else in the building"
+
+test "Ann reads the longest notes in a square, and withdraws her own" with test_tabs {
+  width = each(widths)
+  play(() => {
+    town = small_town()
+    (ann, square) = (ann_in(town), square_at(town.school, :indoors, town.summit))
+    notes: List<Text> = [
+      by_window,
+      "{"It was fine until it rained. ".repeat(6)}Then it dropped every time",
+      "w".repeat(200),
+    ]
+    for i, tester in [joined("ed"), joined("di"), copy ann] {
+      report(tester, square, :worked, note: notes[i])
+    }
+
+    tab = open_at(ann, "/", width)
+    tab.tap("School indoors on Summit: working")
+    expect notes.all(note => can_read(tab, "small", note))
+    tab.tap("Withdraw")
+    expect ann.send(Server.reports.in_square(square)).mine is none
+
+    home = add_own(ann, "Home")
+    enter_at(ann, PlaceHours { place_id: home, indoors: 60 })
+    report(ann, square_at(home, :indoors, town.summit), :worked, note: notes[1])
+    tab.visit("/compare")
+    tab.tap("Home indoors (Only you) on Summit: working")
+    expect can_read(tab, "small", notes[1])
+  })
+}
