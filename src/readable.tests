@@ -1,17 +1,20 @@
 // Notes, directions and messages can be read in full, and choices tapped, as Chromium draws them.
 import calls { Edit }
+import random
 import test_tabs { BoundingBox, BrowserTab, css }
-import server/scenarios { TestClient }
+import server/scenarios { TestClient, anonymous, checkpoint, wait }
 import ../share/coverage { square_at }
 import ../share/place { PlaceDetails }
-import ./account { joined }
-import ./carriers
+import ./account { joined, mailed_code, signed_in }
+import ./carriers { set_carrier_retired }
 import ./main { play }
 import ./own_places { add_own, enter_at, own_names, rename_own }
 import ./places
-import ./small_town { ann_in, report, small_town }
+import ./small_town { ann_in, entering, report, small_town }
 import ./week { PlaceHours }
 import ./reports
+import ./people
+import ./reset
 
 with scenarios
 
@@ -185,5 +188,150 @@ test "Ann reads the longest notes in a square, and withdraws her own" with test_
     tab.visit("/compare")
     tab.tap("Home indoors (Only you) on Summit: working")
     expect can_read(tab, "small", notes[1])
+  })
+}
+
+// ## Every screen, with the longest of everything
+
+// Text of just this size, which is drawn as words of up to `longest_word` letters.
+data Writer { rng: random.Rng, longest_word: Int }
+
+fn Writer.text(edit self, size: Int) -> Text {
+  var text = ""
+  while text.size < size {
+    if not text.is_empty() and text.size < size - 1 { text.push(' ') }
+    for _ in 0..=@rng.below(@longest_word) { text.push("WMweil"[@rng.below(6)]) }
+  }
+
+  Text(text.first_bytes(size))
+}
+
+// Whatever holds words.
+const everything = "html, :is(main, dialog, .toasts, #notices) :is(h1, h2, p, small, strong, li, td, button, form, .form-error)"
+
+// This knows nothing of the screen, so it covers whatever is added to one.
+fn expect_all_readable(tab: BrowserTab) {
+  for width in [320, 390, 640, 700, 800, 1000, 1280] {
+    tab.resize(width, 844)
+    expect not tab.overflows_horizontally(css(everything))
+    for box in tab.bounding_boxes(css(":is(main, dialog) :is(button, input, small)")) {
+      expect 0.0 <= box.x <= F64(width) - box.width + 1.0
+    }
+  }
+}
+
+fn press_for_message(tab: BrowserTab, button: Str) {
+  tab.click(button)
+  expect tab.count(css(".field-error, .form-error")) > 0
+  expect_all_readable(tab)
+}
+
+type Screen =
+  | coverage
+  | square
+  | week
+  | own_place
+  | compare
+  | carrier
+  | place
+  | reports
+  | people
+  | account
+
+test "no screen cuts off its words, or scrolls sideways, whatever has been typed" with test_tabs {
+  set_time_limit(5m)
+  (screen, longest_word) = (each(Screen.all), each(12, 5_000))
+  play(() => {
+    var write = Writer { rng: random.new(Int(screen)), longest_word }
+    (town, address, since) = (small_town(), "w".repeat(64), checkpoint())
+    town.admin.send(Server.people.invite(write.text(100), "{address}@example.com", :admin))
+    anonymous().send(Server.reset.set_password(mailed_code(address, since), "a-password"))
+    me = signed_in(address)
+    details = PlaceDetails { name: write.text(60), directions: write.text(80) }
+    (carrier, own) = (write.text(30), write.text(60))
+    (place_id, carrier_id) =
+      (me.send(Server.places.add(details)), me.send(Server.carriers.add(carrier)))
+    own_id = add_own(me, own)
+    for id in [copy place_id, copy own_id] {
+      enter_at(me, PlaceHours { place_id: id, indoors: 10 })
+    }
+
+    for tester in [copy me, copy town.admin] {
+      report(tester, square_at(place_id, :indoors, carrier_id), :worked, note: write.text(200))
+    }
+
+    tab = me.open_tab(match screen {
+      :coverage => "/"
+      :square => "/squares/{place_id}/indoors/{carrier_id}"
+      :week | :own_place => "/week"
+      :carrier | :place => "/town"
+      else => "/{screen.name}"
+    })
+
+    expect_all_readable(tab)
+    match screen {
+      :square => {
+        tab.click("It failed")
+        tab.type("Note (optional)", write.text(201))
+        press_for_message(tab, "Send result")
+
+        // The sheet goes, and the page quotes the note.
+        set_carrier_retired(me, carrier_id, true)
+        wait(5s)
+        expect_all_readable(tab)
+      }
+      :week => {
+        labels: List<Text> = [
+          "{details.name} indoors",
+          "{own} indoors (Only you)",
+          "Field outdoors",
+        ]
+        for label in labels { tab.type(label, "1,5") }
+        press_for_message(tab, "Save my week")
+        for label in labels { tab.type(label, "100") }
+        press_for_message(tab, "Save my week")
+        rows = [copy place_id, copy own_id].map(id => PlaceHours {
+          place_id: id,
+          indoors: 10.25,
+          outdoors: 20.25,
+        })
+
+        _ = me.send(entering(me, rows))
+        press_for_message(tab, "Save my week")
+      }
+      :own_place => {
+        tab.click("Rename {own}")
+        tab.type("Name", "Mine")
+        rename_own(me, own_id, write.text(60))
+        press_for_message(tab, "Save")
+      }
+      :carrier => {
+        tab.type("New carrier", carrier)
+        press_for_message(tab, "Add carrier")
+        tab.click("Rename {carrier}")
+        tab.type("Carrier's name", "Mine")
+        _ = me.send(Server.carriers.rename(carrier_id, Edit.of(carrier, write.text(30))))
+        press_for_message(tab, "Save")
+      }
+      :place => {
+        tab.click("Edit {details.name}")
+        for label in ["Name", "Where it is (optional)"] { tab.type(label, "Mine") }
+        theirs = PlaceDetails {
+          name: write.text(60),
+          directions: write.text(80),
+          kind: :work,
+          is_outdoors_only: true,
+        }
+
+        _ = me.send(Server.places.update(place_id, Edit.of(details, theirs)))
+        press_for_message(tab, "Save")
+      }
+      :people => {
+        tab.type("Their name", write.text(101))
+        press_for_message(tab, "Invite")
+      }
+      :account => press_for_message(tab, "Change password")
+      :coverage | :compare | :reports => {}
+    }
   })
 }
