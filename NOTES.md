@@ -54,6 +54,8 @@ carriers that I *compare* are the listed ones that I haven't unticked.
     sent those. Neither figure counts anyone or anything twice.
 20. Nobody joins by an invitation whose sender has since been disabled or demoted, unless it's from a
     release that didn't record its sender.
+21. From 320 to 1,280 pixels wide, every note, set of directions and form's message can be read in full,
+    every choice can be tapped, and no page scrolls sideways.
 
 ## Other rules
 The owner has settled these:
@@ -101,6 +103,7 @@ We chose these:
   retired, restored, or edited under that same name.
 - Where the carriers' names don't fit across the grid or "Spot by spot" with their words whole, each
   place has a line for each carrier instead. On a phone, that's from about four carriers.
+- The top bar shows as much of my name as fits, and only my initials in a window under 960 pixels wide.
 - A place can be outdoors only, such as a ball field, and then has no indoor spot.
 - Hours at a spot that's no longer listed are kept, but left out of the chart, which says so.
 - Carriers are ranked by their worst case, so that a lack of tests never helps one. Ties go by the

@@ -13,8 +13,20 @@
 .town-lists { --column-width: 22rem }
 .short-form { max-width: 28rem }
 
-/* A question's title has a name in it, which may be one word that's wider than a phone. */
-dialog.confirm h2 { overflow-wrap: anywhere }
+/* The look cuts a list's small text to one line. Here that's notes, directions and messages. */
+.list small { overflow: visible; white-space: normal }
+.list .field-error { color: var(--destructive) }
+.field-error button { margin-top: 0.25rem }
+
+/* These may quote a name or a note, which may be one word that's wider than a phone. */
+.list, hgroup, .field-error, .form-error, .toast, #notices, dialog.confirm h2 { overflow-wrap: anywhere }
+
+/* A long name would widen the top bar, and so every page. Your account shows all of it. */
+.account-name { max-width: calc(100vw - 56rem); overflow: hidden; text-overflow: ellipsis }
+
+@media (width < 60rem) {
+  .account-name { display: none }
+}
 
 .findings { --gap: 1rem; align-items: stretch }
 .finding { display: grid; align-content: start; gap: 0.5rem }

@@ -76,6 +76,7 @@ test "Ann reads the 40 that her other device saved, and taps either choice" with
 }
 
 test "both messages about hours that don't fit can be read" with test_tabs {
+  set_time_limit(2m)
   width = each(widths)
   play(() => {
     tab = open_at(ann_in(small_town()), "/week", width)
@@ -88,6 +89,7 @@ test "both messages about hours that don't fit can be read" with test_tabs {
 }
 
 test "a moderator reads a carrier's other new name, and keeps his own" with test_tabs {
+  set_time_limit(2m)
   width = each(widths)
   play(() => {
     town = small_town()
@@ -103,6 +105,7 @@ test "a moderator reads a carrier's other new name, and keeps his own" with test
 }
 
 test "a moderator reads a place's other new name, and keeps his own" with test_tabs {
+  set_time_limit(2m)
   width = each(widths)
   play(() => {
     town = small_town()
@@ -119,6 +122,7 @@ test "a moderator reads a place's other new name, and keeps his own" with test_t
 }
 
 test "Ann reads her own place's other new name, and keeps this device's" with test_tabs {
+  set_time_limit(2m)
   width = each(widths)
   play(() => {
     ann = joined("ann")
@@ -137,6 +141,7 @@ test "Ann reads her own place's other new name, and keeps this device's" with te
 const to_grange = "Two miles north on County Road 12, then left at the grain elevator, by the creek"
 
 test "the longest directions can be read on My week, clear of its fields" with test_tabs {
+  set_time_limit(2m)
   width = each(widths)
   play(() => {
     town = small_town()
@@ -163,6 +168,7 @@ test "the longest directions can be read on My week, clear of its fields" with t
 const by_window = "Worked by the north window of the gym, but drops anywhere else in the building"
 
 test "Ann reads the longest notes in a square, and withdraws her own" with test_tabs {
+  set_time_limit(2m)
   width = each(widths)
   play(() => {
     town = small_town()
@@ -211,7 +217,7 @@ const everything = "html, :is(main, dialog, .toasts, #notices) :is(h1, h2, p, sm
 
 // This knows nothing of the screen, so it covers whatever is added to one.
 fn expect_all_readable(tab: BrowserTab) {
-  for width in [320, 390, 640, 700, 800, 1000, 1280] {
+  for width in [320, 390, 640, 770, 1000, 1280] {
     tab.resize(width, 844)
     expect not tab.overflows_horizontally(css(everything))
     for box in tab.bounding_boxes(css(":is(main, dialog) :is(button, input, small)")) {

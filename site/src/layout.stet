@@ -60,7 +60,7 @@ view AccountMenu(profile: Profile) {
   <menus.Menu class="ghost" aria-label="Account menu">
     view label() {
       <Avatar name={profile.name}/>
-      <span class="wide-only">{profile.name}</span>
+      <span class="account-name">{profile.name}</span>
     }
     <menus.MenuLink href="/account">"Your account"</menus.MenuLink>
     if profile.is_moderator { <menus.MenuLink href="/people">"People"</menus.MenuLink> }

@@ -9,7 +9,7 @@ import ./place_label { OnlyYou, marked }
 pub view OwnPlaceLabel(own: OwnPlace, on.rename, on.deleted) {
   live decision = calls.deciding_on(own)
 
-  <div class="own-label">
+  <div>
     <strong class="own-name">{own.name}</strong> " " <OnlyYou/>
     <div class="row actions">
       <button type="button" class="link" aria-label="Rename {own.name}" on.click={on.rename()}>

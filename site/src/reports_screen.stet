@@ -29,10 +29,10 @@ view ReportsScreen() at "/reports" in Layout {
   live rows = @listed.map(it => row_for(it, @emails.get(it.report.tester_id) else ""))
   live columns = [
     data_table.column("place", "Spot", cell_class: "wrap"),
-    data_table.column("carrier", "Carrier", filter: true),
+    data_table.column("carrier", "Carrier", filter: true, cell_class: "wrap"),
     data_table.column("outcome", "Result", filter: true),
     data_table.column("day", "Day"),
-    data_table.column("tester", "Tester", filter: true),
+    data_table.column("tester", "Tester", filter: true, cell_class: "wrap"),
     data_table.column("report.call.note", "Note", sortable: false, cell_class: "wrap"),
   ]
   live table = data_table.table(@rows, row => id_of(row.report), @columns, selectable: true)
@@ -60,7 +60,12 @@ view ReportsScreen() at "/reports" in Layout {
       </p>
     </hgroup>
   </header>
-  <data_table.DataTable table={@table} label="Reports" empty="Nobody has reported a call yet.">
+  <data_table.DataTable
+    table={@table}
+    class="reports"
+    label="Reports"
+    empty="Nobody has reported a call yet."
+  >
     view buttons() {
       <button
         class="danger"

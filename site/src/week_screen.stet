@@ -109,7 +109,7 @@ view WeekForm(saved: List<PlaceHours>, all_places: List<Place>, all_own: List<Ow
     <ul class="list">
       for i, row in @draft {
         own = all_own.first_where(it => it.id == row.place_id.value()) else continue
-        <li class="own" tabindex="-1">
+        <li tabindex="-1">
           <OwnPlaceLabel
             own={own}
             on.rename={@renamed_id = own.id}
