@@ -1,8 +1,10 @@
 // Saving my week when it, or its list of places, has changed while I was typing.
-import test_tabs { BrowserTab, css }
+import random
+import test_tabs { BrowserTab, css, in_row }
 import server/scenarios { TestClient, wait }
+import ./account { joined, signed_in }
 import ./main { play }
-import ./own_places { add_own, enter_at }
+import ./own_places { add_own, delete_own, enter_at, rename_own }
 import ./places { add_place, set_place_retired }
 import ./small_town { ann_in, small_town }
 import ./week { PlaceHours }
@@ -94,5 +96,106 @@ test "hours that I typed at a place that's then retired are saved, and left out"
     save_with_nothing_to_choose(tab)
     expect saved_week(ann) == ["Field outdoors 4", "Library indoors 6", "School indoors 35"]
     expect tab.is_visible("This leaves out 4 hours at spots that are no longer listed.")
+  })
+}
+
+// ## Drawn changes
+
+// A place, and the one field there that this run uses. `mine` is what I've typed. `history` has
+// each number that's been saved there, and I'd been shown the one at `shown_at` when I typed or
+// chose.
+data Site {
+  id: Text,
+  name: Text,
+  is_own: Bool,
+  is_indoors: Bool,
+  mine: Int? = none,
+  history: List<Int> = [0],
+  shown_at: Int = 0,
+}
+
+fn Site.label(self) -> Text { "{@name} {if @is_indoors { "indoors" } else { "outdoors" }}" }
+
+fn Site.field(self) -> Text {
+  if @is_own { "{@label()} (Only you)" } else { @label() }
+}
+
+fn Site.theirs(self) -> Int { @history[@history.size - 1] }
+
+fn Site.save_elsewhere(edit self, ann: TestClient, hours: Int) {
+  (indoors, outdoors) = if @is_indoors { (F64(hours), 0.0) } else { (0.0, F64(hours)) }
+  enter_at(ann, PlaceHours { place_id: @id, indoors, outdoors })
+  @history.push(hours)
+}
+
+// Answers the question about this place, if there is one, and returns whether there was.
+fn Site.answer(edit self, tab: BrowserTab, keeps_mine: Bool) -> Bool {
+  if not tab.is_visible(in_row(@name, "Keep mine")) { return false }
+  expect @mine is not none and @history.size > 1
+  words = if @theirs() == 0 { "cleared" } else { "“{@theirs()}”" }
+  expect tab.has_text(css("li", showing: @name), words)
+  tab.click(in_row(@name, if keeps_mine { "Keep mine" } else { "Use theirs" }))
+  @shown_at = @history.size - 1
+  if not keeps_mine { @mine = none }
+  true
+}
+
+// Presses Save, and answers what's asked. Returns whether the week was saved.
+fn press_save(tab: BrowserTab, edit sites: List<Site>, edit rng: random.Rng) -> Bool {
+  tab.click("Save my week")
+  if tab.address() == "/compare" { return true }
+  for edit site in sites { _ = site.answer(tab, keeps_mine: rng.below(2) == 0) }
+  expect not tab.is_visible("Keep mine")
+  false
+}
+
+test "whatever changes while I type, two presses save my week, and overwrite nothing unseen"
+    with test_tabs {
+  set_time_limit(2m)
+  seed = each(1..=24)
+  play(() => {
+    (admin, ann) = (signed_in("admin"), joined("ann"))
+    var rng = random.new(seed), sites: List<Site> = [], added = 0
+    tab = ann.open_tab("/week")
+    for step in 0..30 {
+      (at, hours) = (rng.below(max(sites.size, 1)), rng.below(6))
+      match if sites.size < 2 { 0 } else { rng.below(14) } {
+        0 | 1 | 2 => {
+          added += 1
+          (name, is_own) = ("Farm {100 - added}", rng.below(2) == 0 and added <= 10)
+          id = if is_own { add_own(ann, name) } else { add_place(admin, name) }
+          sites.push(Site { id, name, is_own, is_indoors: rng.below(2) == 0 })
+        }
+        3 | 4 | 5 => sites[at].save_elsewhere(ann, hours)
+        6 | 7 => if not sites[at].is_own {
+          set_place_retired(admin, sites[at].id, rng.below(3) > 0)
+        } else if rng.below(2) == 0 {
+          rename_own(ann, sites[at].id, "Barn {100 - step}")
+          sites[at].name = "Barn {100 - step}"
+        } else {
+          delete_own(ann, sites.remove(at).id)
+        }
+        8 => if press_save(tab, edit sites, edit rng) { break }
+        else => if tab.is_visible(sites[at].field()) {
+          // Mine never equal theirs, so that the saved week says whose was kept.
+          edit site = sites[at]
+          tab.type(site.field(), "{6 + hours}")
+          if site.mine is none { site.shown_at = site.history.size - 1 }
+          site.mine = 6 + hours
+        }
+      }
+
+      wait(2s)
+      for site in sites {
+        if site.mine is some(mine) { expect tab.value(site.field()) == "{mine}" }
+      }
+    }
+
+    expect tab.address() == "/compare"
+      or press_save(tab, edit sites, edit rng)
+      or press_save(tab, edit sites, edit rng)
+    expect sites.all(it => it.mine is none or it.history[it.shown_at] == it.theirs())
+    kept = sites.filter(it => (it.mine else it.theirs()) > 0)
+    expect saved_week(ann) == kept.map(it => "{it.label()} {it.mine else it.theirs()}").sorted()
   })
 }
