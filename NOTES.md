@@ -1,9 +1,7 @@
 # Notes
 
 ## Open questions
-- **Is it enough that a carrier's two figures only count the grid?** Retiring it also hides residents'
-  results at their own places, but counting those would break rule 1. So they're left out, and the
-  question says so.
+None.
 
 ## Rules that must always hold
 A *spot* is a place, either indoors or outdoors. A place is the town's, or one resident's own. The
@@ -56,6 +54,8 @@ carriers that I *compare* are the listed ones that I haven't unticked.
     release that didn't record its sender.
 21. From 320 to 1,280 pixels wide, every note, set of directions and form's message can be read in full,
     every choice can be tapped, and no page scrolls sideways.
+22. I can always save a valid week without reloading or retyping it. A number that changed elsewhere is
+    never overwritten unless I've been shown it and chosen mine. Any question about a row names its place.
 
 ## Other rules
 The owner has settled these:
@@ -73,12 +73,13 @@ The owner has settled these:
   spot to test.
 - The question before retiring has the figures as they are when it opens. They count testers of any
   role, even disabled ones. They leave out results that were replaced, withdrawn or removed, and those
-  already hidden by a retired place or carrier, or by a place's being outdoors only.
+  already hidden by a retired place or carrier, or by a place's being outdoors only. A carrier's count
+  only the grid, and leave out results at residents' own places, which the question says.
 - "Cancel" and Escape change nothing. If another moderator edits or retires it while the question is
   open, confirming changes nothing, and says that it has changed. Restoring doesn't ask.
 - A retired twin may be restored, so that both are listed again.
 - A begun report's sheet goes without asking if its spot or carrier is retired, or its place is deleted.
-  The page says why, and quotes the note.
+  The page says why, and quotes the note. Signing out, in any tab, drops it without asking too.
 - The chart is ordered by worst case, so a carrier that mostly fails comes above an untested one.
 - Reporting needs a connection, and nothing is queued.
 - The town has no time zone setting. The server takes any day that has begun somewhere on Earth.
@@ -117,8 +118,13 @@ We chose these:
 - Hours are rounded to a hundredth. Time that isn't spent at a listed place, or my own, isn't counted.
 - My week has my own places above the town's, in the order that I added them. Indoor hours at one that's
   outdoors only are refused.
-- If I add or delete a place on another device while I'm typing hours, my next save is stopped once, to
-  say that the week has changed. Hours that I typed at a deleted place go with it.
+- If another device saves hours while I'm typing, my next save is stopped, and each new number is shown in
+  its row. Where I've typed a different one, no save goes through until I've chosen. If it changes again,
+  I'm asked again.
+- If I delete a place on another device while I'm typing hours, my next save is stopped once, to say that
+  the week has changed. Hours that I typed at a deleted place go with it.
+- A place that's added or retired while I'm typing asks nothing, and a retired one keeps the hours that I
+  typed. If the page hadn't heard of that change, the first save is refused, and the second works.
 - My own spot is on Compare, and so can be tested, once I've saved hours there. Clearing those hours
   keeps its results.
 - With no carrier ticked, "Spot by spot" goes too.

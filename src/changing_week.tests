@@ -99,6 +99,57 @@ test "hours that I typed at a place that's then retired are saved, and left out"
   })
 }
 
+test "choosing mine over one number doesn't let it overwrite the next" with test_tabs {
+  (delay, has_chosen) = (each(0s, 5s), each(true, false))
+  play(() => {
+    town = small_town()
+    ann = ann_in(town)
+    tab = ann.open_tab("/week")
+    tab.type("School indoors", "30")
+    enter_at(ann, PlaceHours { place_id: town.school, indoors: 40 })
+    tab.click("Save my week")
+    if has_chosen { tab.click("Keep mine") }
+    enter_at(ann, PlaceHours { place_id: town.school, indoors: 35 })
+    wait(delay)
+
+    // Until the page hears of the 35, it goes on asking about the 40.
+    if tab.is_visible("Keep mine") { tab.click("Keep mine") }
+    tab.click("Save my week")
+    expect tab.has_text(css("li", showing: "School"), "“35”")
+    expect saved_week(ann) == ["Library indoors 6", "School indoors 35"]
+    tab.click("Keep mine")
+    tab.click("Save my week")
+    expect saved_week(ann) == ["Library indoors 6", "School indoors 30"]
+  })
+}
+
+test "a week whose reply was lost can be sent again, or corrected" with test_tabs {
+  hours = each("30", "31")
+  play(() => {
+    ann = ann_in(small_town())
+    tab = ann.open_tab("/week")
+    tab.type("School indoors", "30")
+    tab.set_network(:lost_reply(1_000))
+    tab.click("Save my week")
+    wait(3m)
+    tab.set_network(:ok)
+    tab.type("School indoors", hours)
+    save_with_nothing_to_choose(tab)
+    expect saved_week(ann)[1] == "School indoors {hours}"
+  })
+}
+
+test "a retired place's row goes, unless I've typed in it" with test_tabs {
+  play(() => {
+    town = small_town()
+    tab = joined("ann").open_tab("/week")
+    tab.type("Field outdoors", "4")
+    for id in [copy town.field, copy town.school] { set_place_retired(town.admin, id, true) }
+    wait(5s)
+    expect tab.texts(css(".place-name")) == ["Field", "Library"]
+  })
+}
+
 // ## Drawn changes
 
 // A place, and the one field there that this run uses. `mine` is what I've typed. `history` has
@@ -128,23 +179,23 @@ fn Site.save_elsewhere(edit self, ann: TestClient, hours: Int) {
   @history.push(hours)
 }
 
-// Answers the question about this place, if there is one, and returns whether there was.
-fn Site.answer(edit self, tab: BrowserTab, keeps_mine: Bool) -> Bool {
-  if not tab.is_visible(in_row(@name, "Keep mine")) { return false }
+// Answers the question about this place, if there is one.
+fn Site.answer(edit self, tab: BrowserTab, keeps_mine: Bool) {
+  row = css("li", showing: @name)
+  if tab.count(row) == 0 or not tab.has_text(row, "Keep mine") { return }
   expect @mine is not none and @history.size > 1
   words = if @theirs() == 0 { "cleared" } else { "“{@theirs()}”" }
-  expect tab.has_text(css("li", showing: @name), words)
+  expect tab.has_text(row, words)
   tab.click(in_row(@name, if keeps_mine { "Keep mine" } else { "Use theirs" }))
   @shown_at = @history.size - 1
   if not keeps_mine { @mine = none }
-  true
 }
 
 // Presses Save, and answers what's asked. Returns whether the week was saved.
 fn press_save(tab: BrowserTab, edit sites: List<Site>, edit rng: random.Rng) -> Bool {
   tab.click("Save my week")
   if tab.address() == "/compare" { return true }
-  for edit site in sites { _ = site.answer(tab, keeps_mine: rng.below(2) == 0) }
+  for edit site in sites { site.answer(tab, keeps_mine: rng.below(2) == 0) }
   expect not tab.is_visible("Keep mine")
   false
 }

@@ -9,7 +9,7 @@ import ./account { joined, mailed_code, signed_in }
 import ./carriers { set_carrier_retired }
 import ./main { play }
 import ./own_places { add_own, enter_at, own_names, rename_own }
-import ./places
+import ./places { add_place }
 import ./small_town { ann_in, entering, report, small_town }
 import ./week { PlaceHours }
 import ./reports
@@ -85,6 +85,23 @@ test "both messages about hours that don't fit can be read" with test_tabs {
     tab.tap("Save my week")
     expect can_read(tab, ".field-error", "Enter a number")
     expect can_read(tab, ".field-error", "Enter from 0 to 168 hours.")
+  })
+}
+
+test "in a long list, a press that's stopped brings its reason into view" with test_tabs {
+  set_time_limit(2m)
+  (typed, at) = (each("30", "1,5"), each(0, 9, 19))
+  play(() => {
+    town = small_town()
+    (ann, ids) = (ann_in(town), List.filled_by(20, i => add_place(town.admin, "Farm {i + 10}")))
+    tab = open_at(ann, "/week", 390)
+    tab.type("Farm {at + 10} indoors", typed)
+    tab.type("Farm 14 indoors", "1")
+    enter_at(ann, PlaceHours { place_id: ids[at], indoors: 40 })
+    tab.tap("Save my week")
+    (top, bottom) = (tab.bounding_box(css(".shell > header")), tab.bounding_box(css(".save-bar")))
+    message = tab.bounding_box(css(".field-error"))
+    expect top.y + top.height <= message.y and message.y + message.height <= bottom.y
   })
 }
 

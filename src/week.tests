@@ -99,9 +99,10 @@ test "what's being typed survives a new place, and a save from another device" w
     wait(5s)
     tab.type("Diner indoors", "2")
 
-    // The first press is stopped, to ask about the row that was added meanwhile.
+    // The first press is stopped, to say what the other device has saved.
     tab.click("Save my week")
-    tab.click("Keep mine")
+    expect tab.is_visible("Field outdoors changed to “4” while you were editing.")
+    expect not tab.is_visible("Keep mine")
     tab.click("Save my week")
     rows = rows_of(ann)
     expect rows[0].indoors == 2 and rows[1].outdoors == 4 and rows[3].indoors == 30

@@ -38,13 +38,12 @@ pub view OwnPlaceLabel(own: OwnPlace, on.rename, on.deleted) {
   </div>
 }
 
-pub view NewOwnPlaceDialog(on.added, on.close) {
+pub view NewOwnPlaceDialog(on.close) {
   <dialog.Dialog aria-label="Add your own place" on.close={on.close()}>
     <form
       data-never-store=""
       on.submit={
         _ = await Server.own_places.add(form)
-        await on.added()
         on.close()
       }
     >

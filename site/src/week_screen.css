@@ -5,7 +5,6 @@
 .list > li > .hours { flex: none; width: 5.25rem }
 .hours label { gap: 0.125rem }
 .hours input { min-width: 0; padding-inline: 0.25rem; text-align: end }
-.hours :global(button) { padding-inline: 0.25rem }
 form > h2 { margin-top: 1rem }
 
 /* On the narrowest phones, a place that has buttons or directions goes above its fields. */
@@ -18,11 +17,19 @@ form > h2 { margin-top: 1rem }
   position: sticky;
   bottom: calc(var(--look-bars) - var(--top-bar));
   display: flex;
+  flex-wrap: wrap;
   align-items: center;
-  gap: 1.5rem;
+  gap: 0.5rem 1.5rem;
   padding-block: 0.875rem;
   border-top: 1px solid var(--border);
   background: var(--background);
+}
+
+.save-bar > .form-error { flex-basis: 100%; margin: 0 }
+
+/* On a phone that's on its side, a bar with a message would hide the question. */
+@media (height < 30rem) {
+  .save-bar:has(.form-error) { position: static }
 }
 
 .sum { flex: 1; font-weight: 600 }

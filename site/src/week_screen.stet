@@ -1,11 +1,11 @@
 // Where a resident enters the hours that they spend at each place.
 import browser
+import calls { Edit }
 import editing { Draft }
-import form_state
 import icons { Icon }
 import router
 import widgets/toasts
-import ../../share/coverage { Setting }
+import ../../share/coverage { Setting, Spot }
 import ../../share/hours { Hours, TypedHours, from_typed, hours_text, whole_week }
 import ../../share/place { max_own_places }
 import ../../src/own_places { OwnPlace }
@@ -14,6 +14,8 @@ import ../../src/week { PlaceHours }
 import ./layout { Layout }
 import ./own_place_controls { NewOwnPlaceDialog, OwnPlaceLabel, RenameOwnPlaceDialog }
 import ./place_label { PlaceLabel, marked }
+import ./week_draft { by_spot, catch_up, edited_spots, position, show_saved }
+import ./week_news { News, NewsAt, after_press }
 
 view WeekScreen() at "/week" in Layout {
   live saved = await Server.week.mine()
@@ -34,12 +36,17 @@ view WeekScreen() at "/week" in Layout {
 }
 
 view WeekForm(saved: List<PlaceHours>, all_places: List<Place>, all_own: List<OwnPlace>) {
-  var draft = Draft.of(saved)
-  var began_from = saved
+  var first = saved
+
+  // allow(unchecked-edit): `follow_saved` brings in later weeks, and `save` checks against those.
+  var draft = Draft.of(@first)
+  var followed = saved
+  var news = Map<Spot, News>()
   var is_adding = false
   var renamed_id: Text? = none
-  live is_begun = form_state.is_dirty("week")
-  live known_ids = Set.of(saved.map(row => row.place_id) + all_places.map(listed => listed.id))
+  live theirs = by_spot(@followed)
+  live edited = edited_spots(@draft, @theirs)
+  live is_begun = not @edited.is_empty()
   live total = Hours.units(@draft.sum(row => units_in(row.indoors) + units_in(row.outdoors)))
 
   // What's typed is kept off the device, which may be the library's, so leaving can lose it.
@@ -49,38 +56,47 @@ view WeekForm(saved: List<PlaceHours>, all_places: List<Place>, all_own: List<Ow
     await router.ask_before_leaving("Leave without saving your hours?")
   }
 
-  task remember_start {
-    run while not @is_begun
+  task follow_saved {
     restart on saved
 
-    @began_from = saved
+    was_begun = @is_begun
+    changed = catch_up(edit @draft, @followed, saved, Set.of(all_places.map(it => it.id)))
+    @followed = saved
+    for spot in changed { @news[spot] = :untold }
+    if not (was_begun and @is_begun) { @news = Map() }
   }
 
-  // The form would keep a deleted place's row if it had been typed in, and could then never be
-  // saved.
-  task drop_deleted_rows {
-    restart on saved
+  // A deletion that's made here isn't news.
+  action forget(place_id: Text) {
+    overlap if running
 
-    @draft.retain(row => row.place_id.value() is some(id) and @known_ids.has(id))
+    await next_draw()  // so that `follow_saved` has had the deletion
+    @news.retain((spot, _) => spot.place_id != place_id)
   }
 
-  // The form takes a new or a missing row for someone else's change, and would stop the next save
-  // to ask about it. So it starts again from the saved week, and is given back what was typed.
-  action carry_typing_over() {
-    queue if running
-
+  // Returns whether there's anything to stop a save for.
+  fn tell_news() -> Bool {
+    @news = after_press(@news, @edited)
+    if @news.is_empty() { return false }
     await next_draw()
+    document.query_selector("small.news")?.focus()
+    true
+  }
 
-    // If another device or a moderator has changed a row too, that does call for asking.
-    has_other_news = @began_from.any(row => @known_ids.has(row.place_id) and not saved.has(row))
-    if not @is_begun or has_other_news { return }
-    typed = copy @draft
-    @began_from = saved
-    await document.element("form#week").reset()
-    await next_draw()
-    for edit row in @draft {
-      row = typed.first_where(it => it.place_id.value() == row.place_id.value()) else continue
+  // After a call, `follow_saved` has the week as it's now saved by the next draw.
+  fn save(rows: List<PlaceHours>) {
+    // allow(unchecked-edit): `tell_news` stops this until they know of each change up to this week.
+    change = Edit.of(@followed, rows)
+    if await tell_news() { return }
+    await Server.week.save(change) catch error {
+      await next_draw()
+      if error.code == "changed_elsewhere" and await tell_news() { return }
+      fail error
     }
+
+    await next_draw()
+    toasts.show("Your week is saved.", kind: :success)
+    router.push("/compare")
   }
 
   <header class="row">
@@ -100,21 +116,13 @@ view WeekForm(saved: List<PlaceHours>, all_places: List<Place>, all_own: List<Ow
     key={1}
     data-never-store=""
     autocomplete="off"
-    on.submit={
-      await Server.week.save(form)
-      toasts.show("Your week is saved.", kind: :success)
-      router.push("/compare")
-    }
+    on.submit={await save(form)}
   >
     <ul class="list">
-      for i, row in @draft {
-        own = all_own.first_where(it => it.id == row.place_id.value()) else continue
+      for own in all_own {
+        i = position(@draft, own.id) else continue
         <li tabindex="-1">
-          <OwnPlaceLabel
-            own={own}
-            on.rename={@renamed_id = own.id}
-            on.deleted={carry_typing_over()}
-          />
+          <OwnPlaceLabel own={own} on.rename={@renamed_id = own.id} on.deleted={forget(own.id)}/>
           if not own.is_outdoors_only {
             <HoursField
               hours={edit @draft[i].indoors}
@@ -129,6 +137,13 @@ view WeekForm(saved: List<PlaceHours>, all_places: List<Place>, all_own: List<Ow
             setting={:outdoors}
             is_own={true}
           />
+          <NewsAt
+            place_id={own.id}
+            place_name={own.name}
+            news={edit @news}
+            saved={@theirs}
+            on.use_theirs={show_saved(edit @draft, @theirs, value)}
+          />
         </li>
       }
     </ul>
@@ -137,12 +152,12 @@ view WeekForm(saved: List<PlaceHours>, all_places: List<Place>, all_own: List<Ow
       <p class="empty">"You can enter hours here once a moderator has listed the town's places."</p>
     }
     <ul class="list">
-      for i, row in @draft {
-        listed = all_places.first_where(it => it.id == row.place_id.value()) else continue
+      for listed in all_places {
+        i = position(@draft, listed.id) else continue
         as_saved = saved.first_where(it => it.place_id == listed.id)
 
         // What's in the draft is saved whether or not it's drawn, so it has to keep its field.
-        has_indoor_hours = as_saved?.indoors is not none or not row.indoors.text().is_empty()
+        has_indoor_hours = as_saved?.indoors is not none or not @draft[i].indoors.text().is_empty()
         <li tabindex="-1">
           <div>
             <PlaceLabel details={listed.details}/>
@@ -164,10 +179,20 @@ view WeekForm(saved: List<PlaceHours>, all_places: List<Place>, all_own: List<Ow
             place_name={listed.details.name}
             setting={:outdoors}
           />
+          <NewsAt
+            place_id={listed.id}
+            place_name={listed.details.name}
+            news={edit @news}
+            saved={@theirs}
+            on.use_theirs={show_saved(edit @draft, @theirs, value)}
+          />
         </li>
       }
     </ul>
     <div class="save-bar">
+      if @news.any((_, it) => it is not :untold) {
+        <p class="form-error" role="alert">"Not saved, since your week has changed. Check it, and save again."</p>
+      }
       <div class="sum" class.over={@total > whole_week}>
         <output>"{hours_text(@total)} of 168 hours"</output>
         <div class="track">
@@ -178,7 +203,7 @@ view WeekForm(saved: List<PlaceHours>, all_places: List<Place>, all_own: List<Ow
     </div>
   </form>
   if @is_adding {
-    <NewOwnPlaceDialog on.added={carry_typing_over()} on.close={@is_adding = false}/>
+    <NewOwnPlaceDialog on.close={@is_adding = false}/>
   }
   if all_own.first_where(it => it.id == @renamed_id) is some(own) {
     <RenameOwnPlaceDialog own={own} on.close={@renamed_id = none}/>
