@@ -1,5 +1,8 @@
 # Reviews
 
+The four bugs below have since been fixed, and a disabled admin's invitations no longer work. The owner
+has settled that signing out drops a begun report.
+
 ## 2027-01-08, at 55a53b4
 
 There are two bugs, both in what the page shows. I found no wrong figure, no leak and no lost saved data.
