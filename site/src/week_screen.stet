@@ -191,7 +191,9 @@ view WeekForm(saved: List<PlaceHours>, all_places: List<Place>, all_own: List<Ow
     </ul>
     <div class="save-bar">
       if @news.any((_, it) => it is not :untold) {
-        <p class="form-error" role="alert">"Not saved, since your week has changed. Check it, and save again."</p>
+        <p class="form-error" role="alert">
+          "Not saved, since your week has changed. Check it, and save again."
+        </p>
       }
       <div class="sum" class.over={@total > whole_week}>
         <output>"{hours_text(@total)} of 168 hours"</output>
