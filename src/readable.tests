@@ -13,7 +13,7 @@ import ./places { add_place }
 import ./small_town { ann_in, entering, report, small_town }
 import ./week { PlaceHours }
 import ./reports
-import ./people
+import ./people { id_of }
 import ./reset
 
 with scenarios
@@ -355,6 +355,23 @@ test "no screen cuts off its words, or scrolls sideways, whatever has been typed
       }
       :account => press_for_message(tab, "Change password")
       :coverage | :compare | :reports => {}
+    }
+  })
+}
+
+test "nor do the forms for signing in and choosing a password" with test_tabs {
+  set_time_limit(2m)
+  play(() => {
+    tab = joined("ann").open_tab("/account")
+    signed_in("admin").send(Server.people.set_disabled(id_of(signed_in("admin"), "ann"), true))
+    wait(1m)
+    expect tab.is_visible("Your session has ended.")
+    press_for_message(tab, "Sign in")
+    for (address, button) in [
+      ("/week", "Sign in"), ("/forgot-password", "Send a link"), ("/reset#old", "Set password"),
+    ] {
+      tab.visit(address)
+      press_for_message(tab, button)
     }
   })
 }
