@@ -6,7 +6,7 @@ import ./account { joined, signed_in }
 import ./main { play }
 import ./own_places { add_own, delete_own, enter_at, rename_own }
 import ./places { add_place, set_place_retired }
-import ./small_town { ann_in, small_town }
+import ./small_town { ann_in, small_town, tested_town }
 import ./week { PlaceHours }
 
 with scenarios
@@ -120,6 +120,85 @@ test "choosing mine over one number doesn't let it overwrite the next" with test
     tab.click("Keep mine")
     tab.click("Save my week")
     expect saved_week(ann) == ["Library indoors 6", "School indoors 30"]
+  })
+}
+
+// Returns what's said in the rows, without their buttons.
+fn news_in(tab: BrowserTab) -> List<Text> {
+  tab.texts(css(".news")).map(it => Text(it.cut_text(" while you were editing.").0))
+}
+
+test "each row asks about its own number, and nothing is saved until both are answered"
+    with test_tabs {
+  play(() => {
+    town = tested_town()
+    ann = ann_in(town)
+    tab = ann.open_tab("/week")
+    tab.type("Library indoors", "9")
+    tab.type("School indoors", "30")
+    enter_at(ann, PlaceHours { place_id: town.library, indoors: 7 })
+    enter_at(ann, PlaceHours { place_id: town.school, indoors: 40 })
+    tab.click("Save my week")
+    expect news_in(tab) == ["Library indoors changed to “7”", "School indoors changed to “40”"]
+    expect tab.has_text(css("li", showing: "Library"), "“7”")
+    expect tab.has_text(css("li", showing: "School"), "“40”")
+
+    tab.click(in_row("Library", "Keep mine"))
+    tab.click("Save my week")
+    expect saved_week(ann) == ["Library indoors 7", "School indoors 40"]
+    expect news_in(tab) == ["School indoors changed to “40”"]
+
+    tab.click("Use theirs")
+    tab.click("Save my week")
+    expect saved_week(ann) == ["Library indoors 9", "School indoors 40"]
+  })
+}
+
+test "I'm told of hours that my other device cleared, and can leave them cleared" with test_tabs {
+  play(() => {
+    town = tested_town()
+    ann = ann_in(town)
+    tab = ann.open_tab("/week")
+    tab.type("Library indoors", "9")
+    tab.type("School indoors", "30")
+    enter_at(ann, PlaceHours { place_id: town.school })
+    tab.click("Save my week")
+    expect tab.has_text(css(".news"), "School indoors was cleared while you were editing.")
+    tab.click("Use theirs")
+    tab.click("Save my week")
+    expect saved_week(ann) == ["Library indoors 9"]
+  })
+}
+
+test "typing their number answers the question, with neither choice pressed" with test_tabs {
+  play(() => {
+    town = tested_town()
+    ann = ann_in(town)
+    tab = ann.open_tab("/week")
+    tab.type("School indoors", "30")
+    enter_at(ann, PlaceHours { place_id: town.school, indoors: 40 })
+    tab.click("Save my week")
+    expect tab.is_visible("Keep mine") and tab.is_visible("Use theirs")
+    tab.type("School indoors", "40")
+    tab.click("Save my week")
+    expect tab.address() == "/compare"
+    expect saved_week(ann) == ["Library indoors 6", "School indoors 40"]
+  })
+}
+
+test "a change at the other spot of a place where I've typed is told, with nothing to choose"
+    with test_tabs {
+  play(() => {
+    town = tested_town()
+    ann = ann_in(town)
+    tab = ann.open_tab("/week")
+    tab.type("School indoors", "30")
+    enter_at(ann, PlaceHours { place_id: town.school, indoors: 35, outdoors: 2 })
+    tab.click("Save my week")
+    expect tab.texts(css(".news")) == ["School outdoors changed to “2” while you were editing."]
+    expect saved_week(ann) == ["Library indoors 6", "School indoors 35", "School outdoors 2"]
+    tab.click("Save my week")
+    expect saved_week(ann) == ["Library indoors 6", "School indoors 30", "School outdoors 2"]
   })
 }
 

@@ -6,7 +6,7 @@ import ./main { play }
 import ./outlook
 import ./own_places { add_own, delete_own, enter_at, own_names, rename_own }
 import ./places { set_place_retired }
-import ./small_town { ann_in, entering, small_town, tested_town }
+import ./small_town { ann_in, entering, ranges, small_town, tested_town }
 import ./ticks
 import ./week { PlaceHours }
 
@@ -39,6 +39,25 @@ test "a resident adds a place and saves hours there, before the town has any" wi
     tab.type("Home indoors (Only you)", "60")
     tab.click("Save my week")
     expect ann.send(Server.outlook.mine()).counted == 60
+  })
+}
+
+test "hours at a retired place leave less of the week for my own, though Compare leaves them out"
+    with test_tabs {
+  play(() => {
+    town = tested_town()
+    tab = ann_in(town).open_tab("/week")
+    add_by_form(tab, "Home")
+    set_place_retired(town.admin, town.library, true)
+    tab.type("Home indoors (Only you)", "127.01")
+    tab.click("Save my week")
+    expect tab.is_visible("That comes to 168.01 hours, and a week has only 168.")
+
+    tab.type("Home indoors (Only you)", "127")
+    tab.click("Save my week")
+    expect tab.is_visible("This leaves out 6 hours at spots that are no longer listed.")
+    expect tab.has_text(css("figcaption"), "Out of the 162 hours")
+    expect ranges(tab) == "Summit 0 to 127 hours, Prairie 35 to 162 hours"
   })
 }
 

@@ -10,7 +10,7 @@ import ./main { play }
 import ./moderation
 import ./people { invited }
 import ./places { add_place, set_place_retired }
-import ./small_town { Town, ranges, report }
+import ./small_town { Town, ann_in, ranges, report, tested_town }
 import ./usage { UsedTown, used_town }
 import ./outlook
 
@@ -102,6 +102,22 @@ test "confirming retires just that one, and restoring asks nothing and loses not
     expect before == (bo.send(Server.grid.current()), town.admin.send(Server.moderation.reports()))
     expect bo.send(Server.outlook.mine()) == chart
     expect_figures(tab, name, residents: 2, results: 4)
+  })
+}
+
+test "a retired carrier that's renamed stays retired, and has its results when it's restored" {
+  play(() => {
+    (ann, tab) = (ann_in(tested_town()), moderators_tab())
+    _ = ask(tab, "Summit")
+    tab.click("Retire")
+    tab.click("Rename Summit")
+    tab.type("Carrier's name", "Summit Mobile")
+    tab.click("Save")
+    expect tab.has_text(css("li", showing: "Summit Mobile"), "Retired")
+    expect listed() == "Field Library School Prairie"
+
+    tab.click("Restore Summit Mobile")
+    expect ranges(ann.open_tab("/compare")) == "Summit Mobile 0 to 6 hours, Prairie 35 hours"
   })
 }
 

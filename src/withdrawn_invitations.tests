@@ -8,6 +8,7 @@ import ./main { play }
 import ./people { id_of, invited }
 import ./reset
 import ./roles { Role }
+import ./small_town { tested_town }
 
 with scenarios
 
@@ -72,6 +73,24 @@ test "a demotion withdraws an invitation, even after a restart, and a promotion 
     to_sam = invite(invited("mo", :moderator).0, "sam")
     me.send(Server.people.set_role(id_of(me, "mo"), :admin))
     expect accept(to_sam)
+  })
+}
+
+test "an invitation whose role Zed raises keeps that role, and still belongs to its sender" {
+  play(() => {
+    (me, (mo, mo_id)) = (tested_town().admin, invited("mo", :moderator))
+    (zed, zed_id) = invited("zed", :admin)
+    (to_sam, to_tam) = (invite(mo, "sam"), invite(mo, "tam"))
+    for name in ["sam", "tam"] {
+      zed.send(Server.people.set_role(id_of(zed, name), :moderator))
+    }
+
+    me.send(Server.people.set_disabled(zed_id, true))
+    expect accept(to_sam) and names_on_people(me).has("tam")
+
+    me.send(Server.people.set_role(mo_id, :resident))
+    expect not names_on_people(me).has("tam") and not accept(to_tam)
+    expect signed_in("sam").send(Server.account.my_profile())?.is_moderator == true
   })
 }
 
