@@ -1,10 +1,26 @@
 // Where a resident adds, renames and deletes their own places. What's typed is kept off the device.
 import calls
 import editing { Draft }
+import icons { Icon }
 import widgets/dialog
+import ../../share/place { max_own_places }
 import ../../src/own_places { OwnPlace }
 import ./layout { Field }
 import ./place_label { OnlyYou, marked }
+
+pub view OwnPlacesHeader(count: Size, on.add) {
+  <header class="row">
+    <h2>"Your own places"</h2>
+    <button class="end" disabled={count >= max_own_places} on.click={on.add()}>
+      <Icon name={icons.plus}/>"Add a place"
+    </button>
+  </header>
+  if count == 0 {
+    <p class="muted">"Add your home, your farm or a road, so that they count too."</p>
+  } else if count >= max_own_places {
+    <p class="muted">"You can have up to {max_own_places} places of your own."</p>
+  }
+}
 
 pub view OwnPlaceLabel(own: OwnPlace, on.rename, on.deleted) {
   live decision = calls.deciding_on(own)

@@ -2,7 +2,7 @@
 // takes typing in a row that has come or gone for a conflict, so this goes spot by spot.
 import editing { Draft }
 import ../../share/coverage { Setting, Spot }
-import ../../share/hours { SpotHours, as_typed, from_typed }
+import ../../share/hours { Hours, SpotHours, as_typed, from_typed }
 import ../../src/week { PlaceHours }
 
 // A blank has no entry.
@@ -26,6 +26,13 @@ pub fn position(draft: Draft<List<PlaceHours>>, place_id: Str) -> Size? {
   draft.find_where(row => row.place_id.text() == place_id)
 }
 
+// A field that doesn't fit counts as none.
+pub fn typed_total(draft: Draft<List<PlaceHours>>) -> Hours {
+  Hours.units(
+    draft.sum(row => from_typed(row.indoors.value()).units + from_typed(row.outdoors.value()).units)
+  )
+}
+
 // Returns the spots whose fields have anything but the saved hours.
 pub fn edited_spots(draft: Draft<List<PlaceHours>>, saved: Map<Spot, SpotHours>) -> Set<Spot> {
   Set.of(draft.flat_map(row => spots_at(row.place_id.text()).filter(spot => {
@@ -35,10 +42,9 @@ pub fn edited_spots(draft: Draft<List<PlaceHours>>, saved: Map<Spot, SpotHours>)
   })))
 }
 
-pub fn show_saved(edit draft: Draft<List<PlaceHours>>, saved: Map<Spot, SpotHours>, spot: Spot) {
-  edit row = draft[position(draft, spot.place_id) else return]
-  hours = saved.get(spot).map(it => as_typed(it))
-  if spot.setting is :indoors { row.indoors.set(hours) } else { row.outdoors.set(hours) }
+pub fn show_saved(edit row: Draft<PlaceHours>, setting: Setting, saved: SpotHours?) {
+  hours = saved.map(it => as_typed(it))
+  if setting is :indoors { row.indoors.set(hours) } else { row.outdoors.set(hours) }
 }
 
 // Brings the fields that aren't edited from `before` up to `week`, and returns the spots that have
@@ -62,7 +68,10 @@ pub fn catch_up(
     is_deleted = not week_ids.has(place_id) and not town_ids.has(place_id)
     for spot in spots_at(place_id) {
       if not is_deleted and now.get(spot) == was.get(spot) { continue }
-      if not edited.has(spot) { show_saved(edit draft, now, spot) }
+      if not edited.has(spot) and position(draft, place_id) is some(i) {
+        show_saved(edit draft[i], spot.setting, now.get(spot))
+      }
+
       changed.push(spot)
     }
 

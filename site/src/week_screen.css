@@ -1,16 +1,5 @@
 .week { width: 100%; max-width: 44rem; margin-inline: auto }
-.list > li { flex-wrap: wrap; align-items: center; justify-content: end }
-.list > li > :global(:first-child) { flex: 1 1 0; min-width: 0 }
-.list > li:has(:global(.field-error)) { align-items: start }
-.list > li > .hours { flex: none; width: 5.25rem }
-.hours label { gap: 0.125rem }
-.hours input { min-width: 0; padding-inline: 0.25rem; text-align: end }
 form > h2 { margin-top: 1rem }
-
-/* On the narrowest phones, a place that has buttons or directions goes above its fields. */
-@media (width < 23rem) {
-  .list > li > :global(:first-child:has(button, small)) { flex-basis: 100% }
-}
 
 /* The total and its button stay in view, however many places there are. */
 .save-bar {
