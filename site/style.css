@@ -49,7 +49,6 @@
 .sign-in-again[open] { display: grid; gap: 1rem }
 .sign-in-again > .row { order: -1 }
 .sign-in-again::backdrop { background: var(--background) }
-fieldset[name=code] { display: contents }
 
 /* Each status has the same colors on every screen. */
 .is-working { --status-ink: var(--success); --status-fill: light-dark(#d3f0da, #173a24) }

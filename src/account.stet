@@ -1,8 +1,6 @@
-// Joining, signing in, and a user's own account.
+// Signing in, and a user's own account. Accounts come from invitations, in people.stet.
 import calls
 import server/backend { Password, Session, User }
-import ../share/joining { anyone_may_join }
-import ./account_mail
 import ./roles { Role }
 import ./state { database, State }
 
@@ -21,12 +19,10 @@ export query my_profile(user: User?, db: State) -> Profile? by anyone {
 export query my_name(user: User, db: State) -> Text { name_of(db, user.id) }
 export query is_admin(user: User) -> Bool { user.role >= Role.admin.rank() }
 
-// The page calls this twice: the first call mails a code, and the second brings it. Without that, a
-// stranger could take someone's address, and be given their records by staff who go by it. The
-// function that's passed last runs in the transaction that adds the user. It can refuse them or
-// save rows.
+// Nobody joins by themselves. This tells an earlier release's page, or a script, to get invited.
+// allow(unread): the parameters are what those send, and a request is still checked against them.
 export mutation join(
-  edit session: Session,
+  edit _: Session,
   name: UserName,
   email: Text,
   password: Password,
@@ -34,14 +30,10 @@ export mutation join(
 ) by anyone {
   safe to repeat
 
-  // Residents join by invitation only, so this adds no account and mails no code.
   claim fails and backend.sign_up_with_code never called
+  claim fails calls.CallError(refusal) and refusal.kind is :forbidden
 
-  if not anyone_may_join { fail calls.forbidden("You need an invitation to join.") }
-  account_mail.check_can_send()
-  backend.sign_up_with_code(edit session, email, password, code, database, (draft, user) => {
-    draft.state.names.insert(user.id, name)
-  })
+  fail calls.forbidden("You need an invitation to join.")
 }
 
 export mutation sign_in(edit session: Session, email: Text, password: Password) by anyone {

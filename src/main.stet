@@ -76,7 +76,7 @@ claim never uses access.save_own_week except [
 claim never uses password_reset.invite except [people.Invitation.save]
 claim never uses members.add_admin_from_env_with except [people.add_first_admin]
 claim never uses members.add_account
-claim never uses backend.sign_up_with_code except [account.join]
+claim never uses backend.sign_up_with_code
 claim never uses backend.sign_up
 claim never uses members.sign_up
 claim never uses members.sign_up_and_log_in

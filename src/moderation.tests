@@ -58,8 +58,7 @@ test "a resident can't see who reported, or remove a neighbor's result" {
   })
 }
 
-// Anyone who joins chooses their own name. This invites them, so that it works in a closed town
-// too.
+// Whoever invites someone types their name, and nothing stops two from being the same.
 fn prankster_named(name: Str) -> TestClient {
   since = checkpoint()
   signed_in("admin").send(Server.people.invite(name, "mal@example.com", :resident))

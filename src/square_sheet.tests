@@ -1,18 +1,19 @@
 // Reporting a test call through the page.
 import test_tabs { css, open_blank_tab, open_tab }
 import server/scenarios { becomes_true, wait }
-import ./account { join_by_form, joined }
+import ./account { joined, sign_in_by_form }
 import ./main { play }
 import ./places { set_place_retired }
 import ./small_town { small_town, tested_town }
 
 with scenarios
 
-test "a visitor picks a square, joins, and reports a call there" with test_tabs {
+test "a visitor picks a square, signs in, and reports a call there" with test_tabs {
   play(() => {
     (_, tab) = (small_town(), open_tab("/"))
     tab.click("School outdoors on Prairie: untested")
-    join_by_form(tab, "ann")
+    _ = joined("ann")
+    sign_in_by_form(tab, "ann", "a-password")
     expect tab.is_visible("Outdoors, on Prairie") and tab.value("Day of the call") == "2027-03-01"
     tab.click("It failed")
     tab.click("Send result")
@@ -113,7 +114,8 @@ test "the form's day follows the tester's calendar, until they begin a report" w
     tab.set_time_zone(zone)
     tab.visit("/")
     tab.click("Field outdoors on Summit: untested")
-    join_by_form(tab, "ann")
+    _ = joined("ann")
+    sign_in_by_form(tab, "ann", "a-password")
     expect tab.value("Day of the call") == first_day
     expect tab.attribute("Day of the call", "max") == first_day
 
