@@ -7,7 +7,7 @@ import server/private_rows { Private }
 import ../share/coverage { Setting, Spot, Square, Tally, tally_of }
 import ./facts { is_compared, is_listed_carrier, is_spot_for, is_tally_of, status_for }
 import ./naming
-import ./state { Carrier, Place, Report, SquareKey, State, Week }
+import ./state { Carrier, OwnPlace, Place, Report, SquareKey, State, Week }
 
 // ## The town
 
@@ -106,14 +106,6 @@ fn rows_in(db: State, square: Square) -> List<((SquareKey, Text), Report)> {
   rows
 }
 
-// `week` is the user's own.
-pub fn own_report(db: State, user: User, week: Week, square: Square) -> Report? {
-  own = week.places.get(square.spot.place_id)
-    else return db.reports.get((SquareKey(square), user.id))
-
-  own.results.get((square.spot.setting, square.carrier_id))
-}
-
 // These come without names, since where someone tests hints at where they spend the week.
 pub fn neighbors_reports(db: State, user: User, square: Square) -> List<Report> {
   rows_in(db, square).filter_map((((_, tester_id), report)) => if tester_id != user.id {
@@ -149,16 +141,6 @@ pub fn save_own_week(edit db: State, user: User, take week: Week) {
   db.put_week(user.id, Private(user.id, week))
 }
 
-// At the week's own spots this counts its owner's result, and elsewhere everyone's.
-pub fn tally_for(db: State, week: Week, square: Square) -> Tally {
-  claim result.status() == status_for(db, week, square)
-  claim if not week.places.has(square.spot.place_id) { is_tally_of(db, square, result) }
-
-  own = week.places.get(square.spot.place_id) else return tally(db, square)
-  report = own.results.get((square.spot.setting, square.carrier_id)) else return Tally {}
-  tally_of([report.call.outcome])
-}
-
 // These are in the order that they were added, and in the same form as the town's.
 pub fn own_places(week: Week) -> List<(Text, Place)> {
   claim every (id, place) in result {
@@ -191,7 +173,10 @@ pub fn places_for(db: State, week: Week) -> List<(Text, Place)> {
   claim result.all_distinct(row => row.0)
 
   if week.places.is_empty() { return listed_places(db) }  // They're already in order.
-  if week.places.any((id, _) => db.places.has(id)) { panic("no town place's id has a dash") }
+
+  // An id says which place is meant, so it can't be in both lists. An own place's id has a dash in
+  // it, and a town place's is all hex digits, but that isn't proved.
+  if week.places.any((id, _) => db.places.has(id)) { panic("an own place has a town place's id") }
   (listed_places(db) + own_places(week)).sorted_by(((id, place)) => {
     name = place.details.name
     if week.places.has(id) { key_after_twins(db, name) } else { unicode.name_key(name) }
@@ -221,4 +206,43 @@ pub fn compared_carriers(db: State, week: Week) -> List<(Text, Carrier)> {
   claim result.all_distinct(row => row.0)
 
   listed_carriers(db).filter(((id, _)) => not week.unticked.has(id))
+}
+
+// ## A square, for one resident
+
+// At one of their own places, a resident's result is the only one, and it's kept in their week. At
+// any other place, everyone's results are on the grid.
+pub type FoundSquare { pub readonly square: read Square, pub readonly own_place: read OwnPlace? }
+
+pub fn find_square(week: Week, square: Square) -> FoundSquare {
+  FoundSquare { square, own_place: week.places.get(square.spot.place_id) }
+}
+
+// The spot is one of their own, or the town lists it.
+pub fn FoundSquare.has_spot(self, db: State) -> Bool {
+  own = @own_place else return db.lists_spot(@square.spot)
+  own.details().has(@square.spot.setting)
+}
+
+pub fn FoundSquare.place_name(self, db: State) -> Text {
+  @own_place?.name else place(db, @square.spot.place_id).details.name
+}
+
+// `user` is the one in whose week it was found.
+pub fn FoundSquare.my_result(self, db: State, user: User) -> Report? {
+  own = @own_place else return db.reports.get((SquareKey(@square), user.id))
+  own.result_in(@square)
+}
+
+pub fn FoundSquare.tally(self, db: State) -> Tally {
+  own = @own_place else return tally(db, @square)
+  report = own.result_in(@square) else return Tally {}
+  tally_of([report.call.outcome])
+}
+
+pub fn tally_for(db: State, week: Week, square: Square) -> Tally {
+  claim result.status() == status_for(db, week, square)
+  claim if not week.places.has(square.spot.place_id) { is_tally_of(db, square, result) }
+
+  find_square(week, square).tally(db)
 }

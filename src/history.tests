@@ -15,7 +15,7 @@ import ./moderation
 import ./outlook { Outlook }
 import ./own_places { add_own, delete_own }
 import ./places { set_outdoors_only, set_place_retired }
-import ./reports { OwnReport }
+import ./reports { MyReport }
 import ./small_town { entering, small_town }
 import ./ticks
 import ./usage { Listing, Usage }
@@ -195,7 +195,7 @@ data World {
   admin: TestClient,
   residents: List<TestClient>,
   model: Model,
-  own_reports: Map<(Int, Square), OwnReport?> = Map(),
+  own_reports: Map<(Int, Square), MyReport?> = Map(),
 }
 
 fn new_world() -> World {
@@ -221,9 +221,9 @@ fn World.saved(self, tester: Int, square: Square) -> moderation.SignedReport? {
   found
 }
 
-fn World.seen(self, tester: Int, square: Square) -> Seen<OwnReport?> {
+fn World.seen(self, tester: Int, square: Square) -> Seen<MyReport?> {
   if @own_reports.get((tester, square)) is some(shown) { return Seen.of(shown) }
-  Seen.of(@saved(tester, square).map(it => OwnReport { call: it.call, sent_at: it.sent_at }))
+  Seen.of(@saved(tester, square).map(it => MyReport { call: it.call, sent_at: it.sent_at }))
 }
 
 // It's always just after 09:00 UTC, when tomorrow hasn't begun anywhere.

@@ -67,6 +67,10 @@ pub fn private_change_only_replaces_a_week(
 
   // allow(lost-edit): it's only made to be compared.
   if db.sealed_week(owner.id) is some(saved) { replaced.put_week(owner.id, saved) }
+
+  // A result is saved by way of several helpers, so the prover needs those changes one at a time.
+  prove if change is :withdraw(_, _) { identical(db, before) or identical(db, replaced) }
+  prove if change is :report(_, _, _) { identical(db, before) or identical(db, replaced) }
   proof_only(identical(db, before) or identical(db, replaced))
 }
 
@@ -112,8 +116,8 @@ pub type Change =
   | rename_place(id: Text, name: Edit<PlaceName>)
   | delete_place(Seen<own_places.OwnPlace>)
   | tick(carrier_id: Text, is_ticked: Bool)
-  | report(square: Square, replaces: Seen<reports.OwnReport?>, call: TestCall)
-  | withdraw(square: Square, seen: Seen<reports.OwnReport?>)
+  | report(square: Square, replaces: Seen<reports.MyReport?>, call: TestCall)
+  | withdraw(square: Square, seen: Seen<reports.MyReport?>)
 
 type Answer = rows(List<week.PlaceHours>) | text(Text) | done
 

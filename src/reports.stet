@@ -6,18 +6,19 @@ import server/backend { Tx, User }
 import ../share/coverage { Square, Tally }
 import ../share/test_call { TestCall, has_begun }
 import ./access
+import ./access { FoundSquare }
 import ./facts { is_square_for, is_tally_of, key_of, own_result, result_of, status_for, week_of }
-import ./state { Report, SquareKey, State, Week }
+import ./state { OwnPlace, Report, SquareKey, State, Week }
 
-// `sent_at` tells apart two reports that say the same thing.
-pub data OwnReport { call: TestCall, sent_at: Moment }
+// The caller's result, at any place. `sent_at` tells apart two reports that say the same thing.
+pub data MyReport { call: TestCall, sent_at: Moment }
 
 pub data SquareReports {
   place_name: Text,
   is_own: Bool,  // The place is the caller's own.
   carrier_name: Text,
   tally: Tally,
-  mine: OwnReport?,
+  mine: MyReport?,
   others: List<TestCall>,  // newest first
 }
 
@@ -32,15 +33,14 @@ export query in_square(user: User, db: State, square: Square) -> SquareReports {
   claim if succeeds { result.mine == shown_to(db, square, user.id) }
 
   week = access.own_week(db, user)
-  check_is_listed(db, week, square)
-  own = week.places.get(square.spot.place_id)
+  found = find_reportable(db, week, square)
   others = access.neighbors_reports(db, user, square)
   SquareReports {
-    place_name: own?.name else access.place(db, square.spot.place_id).details.name,
-    is_own: own is not none,
+    place_name: found.place_name(db),
+    is_own: found.own_place is not none,
     carrier_name: access.carrier(db, square.carrier_id).name,
-    tally: access.tally_for(db, week, square),
-    mine: own_report(db, user, week, square),
+    tally: found.tally(db),
+    mine: shown(found.my_result(db, user)),
     others: others.sorted_by(it => (it.call.day, it.sent_at)).reversed().map(it => it.call),
   }
 }
@@ -52,7 +52,7 @@ export mutation send(
   edit db: State,
   edit tx: Tx,
   square: Square,
-  replaces: Seen<OwnReport?>,
+  replaces: Seen<MyReport?>,
   call: TestCall,
 ) {
   spec last = shown_to(old db, square, user.id)
@@ -73,9 +73,9 @@ export mutation send(
   }
 
   week = access.own_week(db, user)
-  check_is_listed(db, week, square)
+  found = find_reportable(db, week, square)
   check_day(call.day, tx.now)
-  mine = own_report(db, user, week, square)
+  mine = shown(found.my_result(db, user))
   replaces.check_unchanged(mine, message: changed_elsewhere)
   if mine is some(earlier) and call.day < earlier.call.day {
     fail calls.invalid(
@@ -84,37 +84,41 @@ export mutation send(
     )
   }
 
-  report = Report { call, sent_at: tx.now }
-  if week.places.has(square.spot.place_id) {
-    access.save_own_week(edit db, user, with_result(week, square, report))
-  } else {
-    db.reports.put((SquareKey(square), user.id), report)
-  }
+  set_my_result(edit db, user, week, found, Report { call, sent_at: tx.now })
 }
 
-export mutation withdraw(user: User, edit db: State, square: Square, seen: Seen<OwnReport?>) {
+export mutation withdraw(user: User, edit db: State, square: Square, seen: Seen<MyReport?>) {
   spec last = shown_to(old db, square, user.id)
   claim succeeds == (last is none or seen.value == last)
   claim if succeeds { latest_of(db, square, user.id) is none }
   claim changes_one_result(old db, db, square, user.id)
 
   week = access.own_week(db, user)
-  mine = own_report(db, user, week, square)
+  found = access.find_square(week, square)
+  mine = shown(found.my_result(db, user))
   if mine is none { return }
   seen.check_unchanged(mine, message: changed_elsewhere)
-  if week.places.has(square.spot.place_id) {
-    access.save_own_week(edit db, user, with_result(week, square, none))
+  set_my_result(edit db, user, week, found, none)
+}
+
+// A report of none withdraws the result.
+fn set_my_result(edit db: State, user: User, week: Week, found: FoundSquare, report: Report?) {
+  proved require identical(found.own_place, week.places.get(found.square.spot.place_id))
+
+  if found.own_place is some(own) {
+    access.save_own_week(edit db, user, with_result(week, own, found.square, report))
+  } else if report is some(latest) {
+    db.reports.put((SquareKey(found.square), user.id), latest)
   } else {
-    db.reports.remove((SquareKey(square), user.id))
+    db.reports.remove((SquareKey(found.square), user.id))
   }
 }
 
-// The square is at one of the week's own places.
-fn with_result(week: Week, square: Square, report: Report?) -> Week {
+fn with_result(week: Week, take own: OwnPlace, square: Square, report: Report?) -> Week {
+  proved require identical(week.places.get(square.spot.place_id), some(own))
   claim result.places.has(square.spot.place_id) and own_result(result, square) == report
   claim differs_only_in(week, result, square)
 
-  var own = week.places.get(square.spot.place_id) else panic("the caller found this place")
   key = (square.spot.setting, copy square.carrier_id)
   if report is some(latest) { own.results[key] = latest } else { _ = own.results.swap_remove(key) }
   var changed = week
@@ -156,9 +160,9 @@ spec fn differs_only_in(was: Week, week: Week, square: Square) -> Bool {
     }
 }
 
-spec fn shown_to(db: State, square: Square, tester_id: Text) -> OwnReport? {
+spec fn shown_to(db: State, square: Square, tester_id: Text) -> MyReport? {
   saved = try latest_of(db, square, tester_id)
-  OwnReport { call: saved.call, sent_at: saved.sent_at }
+  MyReport { call: saved.call, sent_at: saved.sent_at }
 }
 
 // The day has begun somewhere on Earth, and in UTC it's no more than 365 days ago.
@@ -167,21 +171,24 @@ spec fn is_in_last_year(day: time.Date, now: Moment) -> Bool {
   time.date(now).day_number() - 365 <= day.day_number() <= last_day_begun
 }
 
-fn own_report(db: State, user: User, week: Week, square: Square) -> OwnReport? {
-  Report { call, sent_at } = try access.own_report(db, user, week, square)
-  OwnReport { call, sent_at }
+fn shown(saved: Report?) -> MyReport? {
+  Report { call, sent_at } = try saved
+  MyReport { call, sent_at }
 }
 
 // Another's own place gets the same refusal as one that's deleted, or never existed.
-fn check_is_listed(db: State, week: Week, square: Square) {
+fn find_reportable(db: State, week: Week, square: Square) -> FoundSquare {
+  from week, square
+
   claim succeeds == is_square_for(db, week, square)
 
-  spot = square.spot
-  is_listed = week.places.get(spot.place_id)?.details().has(spot.setting) else db.lists_spot(spot)
-  if not is_listed { fail calls.not_found("That spot is no longer listed.") }
+  found = access.find_square(week, square)
+  if not found.has_spot(db) { fail calls.not_found("That spot is no longer listed.") }
   if not db.lists_carrier(square.carrier_id) {
     fail calls.not_found("That carrier is no longer listed.")
   }
+
+  found
 }
 
 fn check_day(day: time.Date, now: Moment) {

@@ -68,6 +68,10 @@ pub fn OwnPlace.details(self) -> PlaceDetails {
   PlaceDetails { name: @name, is_outdoors_only: @is_outdoors_only }
 }
 
+pub fn OwnPlace.result_in(self, square: Square) -> Report? {
+  @results.get((square.spot.setting, square.carrier_id))
+}
+
 // All that's private to one resident.
 pub data Week {
   hours: Map<Spot, SpotHours> = Map(),
