@@ -18,7 +18,7 @@ import ./places { set_outdoors_only, set_place_retired }
 import ./reports { MyReport }
 import ./small_town { entering, small_town }
 import ./ticks
-import ./usage { Listing, Usage }
+import ./usage { Usage }
 import ./week { PlaceHours }
 
 // ## The model

@@ -3,7 +3,7 @@ import calls { Edit, Seen }
 import server/backend { Staff, Tx, User }
 import ../share/place { PlaceDetails }
 import ./access
-import ./naming
+import ./listing { check_new_name }
 import ./state { State }
 
 pub data Place { key id: Text, details: PlaceDetails, is_retired: Bool, revision: Size }
@@ -19,7 +19,7 @@ export query list(_: User, db: State) -> List<Place> {
 
 export mutation add(_: Staff, edit db: State, edit tx: Tx, details: PlaceDetails) -> Text {
   id = tx.new_id()
-  check_new_name(db, id, details.name)
+  check_new_name(db, :place(id), details.name)
   db.places.insert(id, state.Place { details })
   id
 }
@@ -33,7 +33,7 @@ export mutation update(
   saved = access.place(db, id)
   details = change.over(saved.details)
   if details == saved.details { return details }
-  if details.name != saved.details.name { check_new_name(db, id, details.name) }
+  if details.name != saved.details.name { check_new_name(db, :place(id), details.name) }
   db.places.put(id, state.Place { ..saved, details, revision: saved.revision + 1 })
   details
 }
@@ -61,16 +61,4 @@ export mutation set_retired(_: Staff, edit db: State, seen: Seen<Place>, is_reti
   saved = access.place(db, id)
   seen.check_unchanged(shown(id, saved))
   db.places.put(id, state.Place { ..saved, is_retired, revision: saved.revision + 1 })
-}
-
-fn check_new_name(db: State, id: Str, name: Str) {
-  naming.check_is_readable(name, field: "name")
-  holders = db.places.all_with_key(it => it.name_key, naming.key(name)).to_list()
-  twins = holders.filter(((holder_id, _)) => holder_id != id)
-  if twins.is_empty() { return }
-  if twins.all(((_, twin)) => twin.is_retired) {
-    fail calls.invalid("A retired place has that name. You can restore it.", field: "name")
-  }
-
-  fail calls.invalid("That place is already listed.", field: "name")
 }

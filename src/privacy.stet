@@ -11,6 +11,7 @@ import ../share/test_call { TestCall }
 import ./access
 import ./carriers
 import ./grid
+import ./listing { Listing }
 import ./moderation
 import ./outlook
 import ./own_places
@@ -161,7 +162,7 @@ pub type Query =
   | places
   | carriers
   | reports
-  | usage(usage.Listing)
+  | usage(Listing)
 
 type Screen =
   | grid(grid.Grid)

@@ -4,10 +4,8 @@ import server/backend { Staff }
 import ../share/coverage { Square }
 import ./access
 import ./facts { is_listed_square, result_of }
+import ./listing { Listing }
 import ./state { SquareKey, State }
-
-// Something on the town's lists, by its id.
-pub type Listing = place(Text) | carrier(Text)
 
 // The results that retiring it would hide from the grid, and the people who sent them.
 pub data Usage { residents: Size, results: Size }
@@ -42,7 +40,7 @@ export query of(moderator: Staff, db: State, listing: Listing) -> Usage {
   }
 
   shown = access.signed_keys(db, moderator).filter(((key, _)) => {
-    listing.covers(key) and db.lists_spot(key.square().spot) and db.lists_carrier(key.carrier_id)
+    covers(listing, key) and db.lists_spot(key.square().spot) and db.lists_carrier(key.carrier_id)
   })
 
   testers = shown.map(((_, tester_id)) => tester_id)
@@ -51,8 +49,8 @@ export query of(moderator: Staff, db: State, listing: Listing) -> Usage {
   Usage { residents: Set.of(testers).size, results: shown.size }
 }
 
-fn Listing.covers(self, key: SquareKey) -> Bool {
-  match self {
+fn covers(listing: Listing, key: SquareKey) -> Bool {
+  match listing {
     :place(id) => key.place_id == id
     :carrier(id) => key.carrier_id == id
   }

@@ -38,11 +38,7 @@ view CarrierRow(carrier: Carrier) {
         "Rename"
       </button>
       <RetireButton
-        shown={carrier}
-        name={carrier.name}
-        listing={:carrier(carrier.id)}
-        is_retired={carrier.is_retired}
-        revision={carrier.revision}
+        row={carrier}
         on.retire={await Server.carriers.set_retired(value, true)}
         on.restore={await Server.carriers.set_retired(value, false)}
       />

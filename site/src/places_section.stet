@@ -48,11 +48,7 @@ view PlaceRow(listed: Place) {
       "Edit"
     </button>
     <RetireButton
-      shown={listed}
-      name={listed.details.name}
-      listing={:place(listed.id)}
-      is_retired={listed.is_retired}
-      revision={listed.revision}
+      row={listed}
       on.retire={await Server.places.set_retired(value, true)}
       on.restore={await Server.places.set_retired(value, false)}
     />

@@ -1,40 +1,70 @@
 // Retires a place or a carrier once the moderator has confirmed, or restores it at once.
 import calls { Seen }
 import widgets/dialog
-import ../../src/usage { Listing, Usage }
+import ../../src/carriers { Carrier }
+import ../../src/listing { Listing }
+import ../../src/places { Place }
+import ../../src/usage { Usage }
+
+// What the button needs to know of a row on either list.
+pub data Summary { listing: Listing, name: Text, is_retired: Bool, revision: Size }
+
+pub trait Retirable { summary(self) -> Summary uses nothing }
+
+pub Place is Retirable {
+  fn summary(self) -> Summary {
+    Summary {
+      listing: :place(@id),
+      name: @details.name,
+      is_retired: @is_retired,
+      revision: @revision,
+    }
+  }
+}
+
+pub Carrier is Retirable {
+  fn summary(self) -> Summary {
+    Summary { listing: :carrier(@id), name: @name, is_retired: @is_retired, revision: @revision }
+  }
+}
 
 // One button does both, so that the focus and an open question outlast a change of its word.
-pub view RetireButton<T: Owned + Copy + Equal>(
-  shown: T,
-  name: Str,
-  listing: Listing,
-  is_retired: Bool,
-  revision: Size,
+//
+// The server refuses either request unless the row is still as the moderator saw it:
+// - Retire asks first, so they've seen the row as it was when the question opened.
+// - Restore doesn't ask, so they may have missed a change that came while Town was open. It goes
+//   through `unnoticed_changes`, which stops the first press after one.
+// - Restore skips that if the last change was their Retire, since any other came before its
+//   question.
+pub view RetireButton<T: Retirable + Owned + Copy + Equal>(
+  row: T,
   on.retire: Seen<T>,
   on.restore: Seen<T>,
 ) {
-  live decision = calls.deciding_on(shown)
-  live verb = if is_retired { "Restore" } else { "Retire" }
-  var own_revision: Size? = none  // the one that this moderator's Retire made
+  live summary = row.summary()
+  live verb = if @summary.is_retired { "Restore" } else { "Retire" }
+  live unnoticed_changes = calls.deciding_on(row)
+  var revision_retired_here: Size? = none
 
   fn retire() {
     // allow(unchecked-edit): they confirm this very value, even if the row changes meanwhile.
-    (asked, next_revision) = (Seen.of(shown), revision + 1)
-    if not await is_confirmed(name, listing) { return }
+    (asked, next_revision) = (Seen.of(row), @summary.revision + 1)
+    if not await is_confirmed(@summary.name, @summary.listing) { return }
     await on.retire(asked)
-    @own_revision = next_revision
+    @revision_retired_here = next_revision
   }
 
-  // The decision would stop this for a change that they had already seen when they confirmed.
   fn restore() {
-    // allow(unchecked-edit): the last change was their own.
-    await on.restore(if @own_revision == revision { Seen.of(shown) } else { @decision.seen })
+    was_retired_here = @revision_retired_here == @summary.revision
+
+    // allow(unchecked-edit): the last change was their Retire.
+    await on.restore(if was_retired_here { Seen.of(row) } else { @unnoticed_changes.seen })
   }
 
   <button
     class="ghost small"
-    aria-label="{@verb} {name}"
-    on.click={if is_retired { await restore() } else { await retire() }}
+    aria-label="{@verb} {@summary.name}"
+    on.click={if @summary.is_retired { await restore() } else { await retire() }}
   >
     {@verb}
   </button>
