@@ -3,15 +3,16 @@ import server/scenarios { TestClient, anonymous }
 import server/two_worlds
 import ../share/coverage { Outcome, Setting, square_at }
 import ./account { joined, signed_in }
+import ./carriers
 import ./main { play }
-import ./own_places { add_own }
 import ./people { invited }
-import ./places { add_place, set_outdoors_only, set_place_retired }
-import ./small_town { Town, entering, report, reporting, small_town, tested_town, withdraw_result }
-import ./week { PlaceHours }
-import ./carriers { set_carrier_retired }
 import ./reports
 import ./ticks
+import ./week { PlaceHours }
+import ./helpers/lists { add_place, set_carrier_retired, set_outdoors_only, set_place_retired }
+import ./helpers/results { report, reporting, withdraw_result }
+import ./helpers/small_town { Town, small_town, tested_town }
+import ./helpers/weeks { add_own, entering }
 
 // This fails if a user can see or change what's another's, or use what's only for moderators. It
 // finds each export by itself.

@@ -1,16 +1,12 @@
 import tasks
 import test_tabs { css }
-import server/scenarios { TestClient }
+import server/scenarios
 import ./account { joined, signed_in }
 import ./main { play }
 import ./people { invited }
+import ./helpers/lists { set_carrier_retired }
 
 with scenarios
-
-pub fn set_carrier_retired(moderator: TestClient, id: Str, is_retired: Bool) {
-  listed = moderator.send(Server.carriers.list()).first_where(it => it.id == id) else never
-  moderator.send(Server.carriers.set_retired(Seen.of(listed), is_retired))
-}
 
 test "a moderator lists, renames, retires and restores a carrier" with test_tabs {
   play(() => {

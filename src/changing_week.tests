@@ -4,29 +4,12 @@ import test_tabs { BrowserTab, css, in_row }
 import server/scenarios { TestClient, wait }
 import ./account { joined, signed_in }
 import ./main { play }
-import ./own_places { add_own, delete_own, enter_at, rename_own }
-import ./places { add_place, set_place_retired }
-import ./small_town { ann_in, small_town, tested_town }
 import ./week { PlaceHours }
+import ./helpers/lists { add_place, set_place_retired }
+import ./helpers/small_town { ann_in, small_town, tested_town }
+import ./helpers/weeks { add_own, delete_own, enter_at, rename_own, saved_week }
 
 with scenarios
-
-// Returns the saved week, as in ["Library indoors 6", "School indoors 35"].
-fn saved_week(resident: TestClient) -> List<Text> {
-  names = Map.of(
-    resident.send(Server.places.list()).map(it => (it.id, Text(it.details.name)))
-      + resident.send(Server.own_places.list()).map(it => (it.id, Text(it.name))),
-    it => it,
-  )
-  var lines: List<Text> = []
-  for row in resident.send(Server.week.mine()) {
-    name = names.get(row.place_id) else never
-    if row.indoors is some(hours) { lines.push("{name} indoors {hours.to_fixed(0)}") }
-    if row.outdoors is some(hours) { lines.push("{name} outdoors {hours.to_fixed(0)}") }
-  }
-
-  lines.sorted()
-}
 
 fn save_with_nothing_to_choose(tab: BrowserTab) {
   for _ in 0..2 {

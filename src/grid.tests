@@ -2,10 +2,11 @@ import test_tabs { css, open_tab }
 import server/scenarios { becomes_true, wait }
 import ../share/coverage { square_at }
 import ./account { joined, signed_in }
-import ./carriers { set_carrier_retired }
+import ./carriers
 import ./main { play }
-import ./places { add_place, set_place_retired }
-import ./small_town { report, tested_town }
+import ./helpers/lists { add_place, set_carrier_retired, set_place_retired }
+import ./helpers/results { report }
+import ./helpers/small_town { tested_town }
 
 with scenarios
 

@@ -8,18 +8,18 @@ import ../share/coverage { Outcome, Setting, Spot, Square, Status }
 import ../share/forecast { Standing }
 import ../share/test_call { TestCall }
 import ./account { joined }
-import ./carriers { set_carrier_retired }
+import ./carriers
 import ./grid { Grid }
 import ./main { play }
 import ./moderation
 import ./outlook { Outlook }
-import ./own_places { add_own, delete_own }
-import ./places { set_outdoors_only, set_place_retired }
 import ./reports { MyReport }
-import ./small_town { entering, small_town }
 import ./ticks
 import ./usage { Usage }
 import ./week { PlaceHours }
+import ./helpers/lists { set_carrier_retired, set_outdoors_only, set_place_retired }
+import ./helpers/small_town { small_town }
+import ./helpers/weeks { add_own, delete_own, entering }
 
 // ## The model
 

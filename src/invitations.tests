@@ -5,7 +5,7 @@ import ./account { mailed_code, sign_in_by_form, signed_in }
 import ./main { play }
 import ./people { invited }
 import ./reset
-import ./small_town { small_town, tested_town }
+import ./helpers/small_town { small_town, tested_town }
 
 with scenarios
 

@@ -8,8 +8,10 @@ import ./account { joined }
 import ./main { play }
 import ./outlook { Outlook }
 import ./reports
-import ./small_town { entering, report, small_town }
 import ./week { PlaceHours }
+import ./helpers/results { report }
+import ./helpers/small_town { small_town }
+import ./helpers/weeks { entering }
 
 // An outcome of none is a withdrawal.
 data Step { tester: Int, square: Square, outcome: Outcome? }

@@ -5,9 +5,11 @@ import ./account { joined, mailed_code, signed_in }
 import ./main { play }
 import ./people { invited }
 import ./reports
-import ./small_town { entering, report, reporting, small_town, tested_town }
-import ./week { PlaceHours }
 import ./reset
+import ./week { PlaceHours }
+import ./helpers/results { report, reporting }
+import ./helpers/small_town { small_town, tested_town }
+import ./helpers/weeks { entering, rows_of }
 
 with scenarios
 
@@ -113,12 +115,12 @@ test "a disabled resident can't read or change anything of theirs, and it's all 
     town.admin.send(Server.people.set_disabled(ann_id, true))
     expect ann.send(replacing) fails e and e.kind is :signed_out
     expect ann.send(clearing) fails e and e.kind is :signed_out
-    expect ann.send(Server.week.mine()) fails e and e.kind is :signed_out
+    expect rows_of(ann) fails e and e.kind is :signed_out
     expect ann.send(Server.reports.in_square(square)) fails e and e.kind is :signed_out
     expect town.admin.send(Server.reports.in_square(square)).tally.failed == 1
 
     town.admin.send(Server.people.set_disabled(ann_id, false))
-    expect signed_in("ann").send(Server.week.mine()) == hours
+    expect rows_of(signed_in("ann")) == hours
   })
 }
 

@@ -4,9 +4,10 @@ import sim
 import server/scenarios { TestClient }
 import ../share/place { PlaceDetails }
 import ./account { signed_in }
-import ./carriers { set_carrier_retired }
+import ./carriers
 import ./main { play }
-import ./places { add_place, set_place_retired }
+import ./places
+import ./helpers/lists { add_place, set_carrier_retired, set_place_retired }
 
 type Kind = place | carrier
 

@@ -5,11 +5,11 @@ import ../share/coverage { Setting }
 import ./account { joined, signed_in }
 import ./carriers
 import ./main { play }
-import ./own_places { add_own, enter_at }
-import ./places { add_place }
-import ./small_town { entering, tested_town }
 import ./ticks
 import ./week { PlaceHours }
+import ./helpers/lists { add_place }
+import ./helpers/small_town { tested_town }
+import ./helpers/weeks { add_own, enter_at, entering }
 
 with scenarios
 
@@ -133,7 +133,7 @@ const own_names: [Str] = [
   "Headquarters", "Barn", "Campgrounds",
 ]
 
-pub fn ann_with_ten_places() -> TestClient {
+fn ann_with_ten_places() -> TestClient {
   ann = ann_with_carriers(four_more)
   for i, name in own_names {
     place_id = add_own(ann, name, is_outdoors_only: i % 3 == 1)

@@ -2,16 +2,16 @@
 // be invisible. Bo joined by himself, and has a result and 3 hours indoors at each Feed Store.
 import calls { Edit }
 import test_tabs { css }
-import server/scenarios { TestClient, anonymous, checkpoint, kill, start }
+import server/scenarios { kill, start }
 import ../share/place { PlaceDetails }
-import ./account { mailed_code, signed_in }
-import ./carriers { set_carrier_retired }
+import ./account { with_new_password }
+import ./carriers
 import ./grid
 import ./main { play_on_disk }
 import ./moderation
 import ./outlook
-import ./places { add_place, set_place_retired }
-import ./reset
+import ./places
+import ./helpers/lists { add_place, set_carrier_retired, set_place_retired }
 
 with scenarios
 
@@ -27,14 +27,6 @@ fn play_in_old_town(scene: fn()) {
     [("data/state.0", state_0), ("data/state.1", state_1), ("data/state.end", state_end)],
     scene,
   )
-}
-
-// A scene can't check a real password's hash, so test/old_town.sh signs in with the old one.
-pub fn with_new_password(name: Str) -> TestClient {
-  since = checkpoint()
-  anonymous().send(Server.reset.send_link("{name}@example.com"))
-  anonymous().send(Server.reset.set_password(mailed_code(name, since), "a-password"))
-  signed_in(name)
 }
 
 test "the old town opens with its lists, and Bo finds his results and his hours" with test_tabs {

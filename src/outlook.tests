@@ -1,4 +1,4 @@
-// Every figure here is worked out by hand, from the grid in small_town.tests.
+// Every figure here is worked out by hand, from the grid in helpers/small_town.tests.
 import calls { Edit }
 import test_tabs { css }
 import time
@@ -7,13 +7,16 @@ import ../share/coverage { square_at }
 import ../share/place { PlaceDetails }
 import ../share/test_call { TestCall }
 import ./account { joined }
-import ./carriers { set_carrier_retired }
+import ./carriers
 import ./main { play }
 import ./moderation
 import ./people { invited }
-import ./places { set_place_retired }
-import ./small_town { Town, entering, report, small_town, tested_town }
+import ./places
 import ./week { PlaceHours }
+import ./helpers/lists { set_carrier_retired, set_place_retired }
+import ./helpers/results { report }
+import ./helpers/small_town { Town, small_town, tested_town }
+import ./helpers/weeks { entering }
 
 with scenarios
 

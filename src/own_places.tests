@@ -3,40 +3,20 @@ import tasks
 import server/scenarios { TestClient, anonymous, kill, start }
 import ../share/coverage { Spot, Square, Status, square_at }
 import ./account { joined, signed_in }
-import ./carriers { set_carrier_retired }
 import ./grid
 import ./main { play }
 import ./moderation
 import ./outlook
-import ./places { add_place }
 import ./reports
-import ./small_town {
-  ann_in, entering, report, reporting, small_town, tested_town, withdraw_result,
-}
 import ./week { PlaceHours }
+import ./helpers/lists { add_place, set_carrier_retired }
+import ./helpers/results { report, reporting, withdraw_result }
+import ./helpers/small_town { ann_in, small_town, tested_town }
+import ./helpers/weeks {
+  add_own, delete_own, enter_at, entering, find_own, own_names, rename_own, rows_of,
+}
 
 with scenarios
-
-// Returns the new place's id.
-pub fn add_own(resident: TestClient, name: Str, is_outdoors_only: Bool = false) -> Text {
-  resident.send(Server.own_places.add(name, is_outdoors_only))
-}
-
-fn find_own(resident: TestClient, id: Str) -> OwnPlace {
-  resident.send(Server.own_places.list()).first_where(it => it.id == id) else never
-}
-
-pub fn rename_own(resident: TestClient, id: Str, name: Str) {
-  _ = resident.send(Server.own_places.rename(id, Edit.of(find_own(resident, id).name, name)))
-}
-
-pub fn delete_own(resident: TestClient, id: Str) {
-  resident.send(Server.own_places.delete(Seen.of(find_own(resident, id))))
-}
-
-pub fn own_names(resident: TestClient) -> List<Text> {
-  resident.send(Server.own_places.list()).map(it => Text(it.name))
-}
 
 const taken = "You already have a place with that name."
 
@@ -116,12 +96,6 @@ test "a screen that's out of date can't undo a rename, or reach a new place by a
 }
 
 // ## Hours
-
-// Saves these hours at one place, and leaves the rest of the week as it is.
-pub fn enter_at(resident: TestClient, row: PlaceHours) {
-  others = resident.send(Server.week.mine()).filter(it => it.place_id != row.place_id)
-  _ = resident.send(entering(resident, others + [row]))
-}
 
 test "hours at my places count toward the same 168, and are in doubt until they're tested" {
   play(() => {
@@ -236,7 +210,7 @@ test "a report, a save and a deletion that race leave nothing of the place" {
     before = ann.send(Server.outlook.mine())
     place_id = add_own(ann, "Ranch")
     sending = reporting(ann, square_at(place_id, :indoors, town.summit), :worked)
-    rows = ann.send(Server.week.mine()).filter(it => it.place_id != place_id)
+    rows = rows_of(ann).filter(it => it.place_id != place_id)
     saving = entering(ann, rows + [PlaceHours { place_id, indoors: 9 }])
     deleting = Server.own_places.delete(Seen.of(find_own(ann, place_id)))
     _ = tasks.map_index(3, i => match (first + i) % 3 {

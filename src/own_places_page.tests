@@ -4,31 +4,14 @@ import server/scenarios { TestClient, wait }
 import ./account { joined }
 import ./main { play }
 import ./outlook
-import ./own_places { add_own, delete_own, enter_at, own_names, rename_own }
-import ./places { set_place_retired }
-import ./small_town { ann_in, entering, ranges, small_town, tested_town }
 import ./ticks
 import ./week { PlaceHours }
+import ./helpers/lists { set_place_retired }
+import ./helpers/screens { add_by_form, delete_by_form, ranges, rename_by_form }
+import ./helpers/small_town { ann_in, small_town, tested_town }
+import ./helpers/weeks { add_own, delete_own, enter_at, entering, own_names, rename_own }
 
 with scenarios
-
-pub fn add_by_form(tab: BrowserTab, name: Str, is_outdoors_only: Bool = false) {
-  tab.click("Add a place")
-  tab.type("Name", name)
-  if is_outdoors_only { tab.click("It's outdoors only") }
-  tab.click("Add place")
-}
-
-pub fn rename_by_form(tab: BrowserTab, old_name: Str, name: Str) {
-  tab.click("Rename {old_name}")
-  tab.type("Name", name)
-  tab.click("Save")
-}
-
-pub fn delete_by_form(tab: BrowserTab, name: Str) {
-  tab.click("Delete {name}")
-  tab.click(css("dialog button", text: "Delete"))
-}
 
 test "a resident adds a place and saves hours there, before the town has any" with test_tabs {
   play(() => {

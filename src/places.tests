@@ -1,26 +1,11 @@
 import test_tabs { css }
-import server/scenarios { TestClient, anonymous }
+import server/scenarios { anonymous }
 import ./account { joined, signed_in }
 import ./main { play }
 import ./people { invited }
+import ./helpers/lists { add_place, set_outdoors_only, set_place_retired }
 
 with scenarios
-
-// Returns the new place's id.
-pub fn add_place(moderator: TestClient, name: Str, is_outdoors_only: Bool = false) -> Text {
-  moderator.send(Server.places.add(PlaceDetails { name, is_outdoors_only }))
-}
-
-pub fn set_place_retired(moderator: TestClient, id: Str, is_retired: Bool) {
-  listed = moderator.send(Server.places.list()).first_where(it => it.id == id) else never
-  moderator.send(Server.places.set_retired(Seen.of(listed), is_retired))
-}
-
-pub fn set_outdoors_only(moderator: TestClient, id: Str, is_outdoors_only: Bool) {
-  listed = moderator.send(Server.places.list()).first_where(it => it.id == id) else never
-  change = Edit.of(listed.details, PlaceDetails { ..listed.details, is_outdoors_only })
-  _ = moderator.send(Server.places.update(id, change))
-}
 
 test "a moderator lists, edits, retires and restores a place" with test_tabs {
   play(() => {

@@ -6,15 +6,17 @@ import server/scenarios { TestClient, anonymous, checkpoint, wait }
 import ../share/coverage { square_at }
 import ../share/place { PlaceDetails }
 import ./account { joined, mailed_code, signed_in }
-import ./carriers { set_carrier_retired }
+import ./carriers
 import ./main { play }
-import ./own_places { add_own, enter_at, own_names, rename_own }
-import ./places { add_place }
-import ./small_town { ann_in, entering, report, small_town }
-import ./week { PlaceHours }
-import ./reports
 import ./people { id_of }
+import ./places
+import ./reports
 import ./reset
+import ./week { PlaceHours }
+import ./helpers/lists { add_place, set_carrier_retired }
+import ./helpers/results { report }
+import ./helpers/small_town { ann_in, small_town }
+import ./helpers/weeks { add_own, enter_at, entering, own_names, rename_own, saved_week }
 
 with scenarios
 
@@ -53,13 +55,9 @@ fn choose(tab: BrowserTab, theirs: Str, choice: Str) {
   tab.tap(choice)
 }
 
-fn indoor_hours(resident: TestClient) -> List<F64> {
-  resident.send(Server.week.mine()).filter_map(row => row.indoors)
-}
-
 test "Ann reads the 40 that her other device saved, and taps either choice" with test_tabs {
   set_time_limit(2m)
-  (width, (choice, kept)) = (each(widths), each(("Keep mine", 30.0), ("Use theirs", 40.0)))
+  (width, (choice, kept)) = (each(widths), each(("Keep mine", 30), ("Use theirs", 40)))
   play(() => {
     town = small_town()
     ann = ann_in(town)
@@ -68,10 +66,10 @@ test "Ann reads the 40 that her other device saved, and taps either choice" with
     tab.type("School indoors", "30")
     enter_at(ann, PlaceHours { place_id: town.school, indoors: 40 })
     tab.tap("Save my week")
-    expect indoor_hours(ann) == [6, 40]
+    expect saved_week(ann) == ["Library indoors 6", "School indoors 40"]
     choose(tab, "40", choice)
     tab.tap("Save my week")
-    expect indoor_hours(ann) == [9, kept]
+    expect saved_week(ann) == ["Library indoors 9", "School indoors {kept}"]
   })
 }
 

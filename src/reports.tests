@@ -3,11 +3,12 @@ import tasks
 import server/scenarios { TestClient, anonymous, kill, start, wait }
 import ../share/coverage { Setting, square_at }
 import ./account { joined, signed_in }
-import ./carriers { set_carrier_retired }
+import ./carriers
 import ./main { play }
-import ./places { add_place, set_place_retired }
-import ./small_town { report, reporting, small_town }
 import ./moderation
+import ./helpers/lists { add_place, set_carrier_retired, set_place_retired }
+import ./helpers/results { report, reporting }
+import ./helpers/small_town { small_town }
 
 with scenarios
 

@@ -1,18 +1,20 @@
 // The question that Town asks before it retires a place or a carrier.
 import calls { Edit }
 import test_tabs { BrowserTab, css }
-import server/scenarios { TestClient, anonymous, wait }
+import server/scenarios { anonymous, wait }
 import ../share/coverage { square_at }
 import ../share/place { PlaceDetails }
-import ./carriers { set_carrier_retired }
+import ./carriers
 import ./grid
 import ./main { play }
 import ./moderation
-import ./people { invited }
-import ./places { add_place, set_place_retired }
-import ./small_town { Town, ann_in, ranges, report, tested_town }
-import ./usage { UsedTown, used_town }
 import ./outlook
+import ./people { invited }
+import ./places
+import ./helpers/lists { add_place, set_carrier_retired, set_place_retired }
+import ./helpers/results { report }
+import ./helpers/screens { ranges }
+import ./helpers/small_town { Town, UsedTown, ann_in, tested_town, used_town }
 
 with scenarios, test_tabs
 

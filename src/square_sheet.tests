@@ -3,8 +3,8 @@ import test_tabs { css, open_blank_tab, open_tab }
 import server/scenarios { becomes_true, wait }
 import ./account { joined, sign_in_by_form }
 import ./main { play }
-import ./places { set_place_retired }
-import ./small_town { small_town, tested_town }
+import ./helpers/lists { set_place_retired }
+import ./helpers/small_town { small_town, tested_town }
 
 with scenarios
 

@@ -4,9 +4,9 @@ import server/scenarios { wait }
 import ./account { joined, signed_in }
 import ./carriers
 import ./main { play }
-import ./places { add_place, set_place_retired }
-import ./small_town { entering }
 import ./week { PlaceHours }
+import ./helpers/lists { add_place, set_place_retired }
+import ./helpers/weeks { entering }
 
 with scenarios
 

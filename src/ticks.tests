@@ -1,23 +1,23 @@
 import calls { Edit }
 import tasks
-import test_tabs { BrowserTab, css }
+import test_tabs { css }
 import server/scenarios { TestClient, anonymous, kill, start, wait }
 import ./account { joined, signed_in }
-import ./carriers { set_carrier_retired }
+import ./carriers
 import ./grid
 import ./main { play }
 import ./outlook
-import ./small_town { ann_in, entering, ranges, report, tested_town }
 import ./week { PlaceHours }
+import ./helpers/lists { set_carrier_retired }
+import ./helpers/screens { ranges, verdict_of }
+import ./helpers/small_town { ann_in, tested_town }
+import ./helpers/weeks { entering }
 
 with scenarios
 
 fn unticked_by(resident: TestClient) -> List<Text> {
   resident.send(Server.outlook.mine()).ticks.filter(it => not it.is_ticked).map(it => it.name)
 }
-
-// Returns the lines of the verdict's card, below its title.
-pub fn verdict_of(tab: BrowserTab) -> List<Text> { tab.texts(css(".verdict > :not(.eyebrow)")) }
 
 test "a choice is its owner's, and outlasts a save, a restart and changes to the carrier" {
   play(() => {

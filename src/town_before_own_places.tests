@@ -3,9 +3,9 @@
 // and 6 at Library indoors, where Prairie is working and Summit is disputed.
 import test_tabs { css }
 import server/scenarios
+import ./account { with_new_password }
 import ./main { play_on_disk }
 import ./moderation
-import ./old_town { with_new_password }
 
 with scenarios
 

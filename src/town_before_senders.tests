@@ -7,7 +7,7 @@ import ./main { play_on_disk }
 import ./moderation
 import ./people { id_of }
 import ./reset
-import ./week
+import ./helpers/weeks { rows_of }
 
 with scenarios
 
@@ -30,7 +30,7 @@ test "the town opens whole, and an earlier invitation works even if its sender i
     names = admin.send(Server.people.list()).map(person => person.name)
     expect names == ["Admin", "bo", "cy", "di", "ann", "zed", "yan"]
     expect admin.send(Server.moderation.reports()).size == 10
-    expect signed_in("ann").send(Server.week.mine()).map(row => row.indoors else 0) == [0, 6, 35]
+    expect rows_of(signed_in("ann")).map(row => row.indoors else 0) == [0, 6, 35]
 
     admin.send(Server.people.set_disabled(id_of(admin, "zed"), true))
     anonymous().send(Server.reset.set_password(link_to_yan, "a-password"))

@@ -5,9 +5,11 @@ import ../share/coverage { square_at }
 import ./account { joined, signed_in }
 import ./main { play }
 import ./moderation
-import ./places { set_place_retired }
-import ./small_town { Town, entering, report, small_town }
 import ./week { PlaceHours }
+import ./helpers/lists { set_place_retired }
+import ./helpers/results { report }
+import ./helpers/small_town { Town, small_town }
+import ./helpers/weeks { entering }
 
 with scenarios
 

@@ -1,45 +1,17 @@
-import server/scenarios { TestClient, anonymous }
+import server/scenarios { anonymous }
 import ../share/coverage { square_at }
-import ./account { joined, signed_in }
-import ./carriers { set_carrier_retired }
+import ./account { joined }
 import ./main { play }
 import ./moderation
-import ./own_places { add_own }
 import ./people { id_of, invited }
-import ./places { add_place, set_outdoors_only, set_place_retired }
-import ./small_town { Town, entering, report, small_town, withdraw_result }
 import ./ticks
 import ./week { PlaceHours }
+import ./helpers/lists { set_carrier_retired, set_outdoors_only, set_place_retired }
+import ./helpers/results { report, withdraw_result }
+import ./helpers/small_town { Town, UsedTown, used_town }
+import ./helpers/weeks { add_own, entering }
 
 with scenarios
-
-pub data UsedTown { town: Town, clinic: Text, bo: TestClient, cy: TestClient, di: TestClient }
-
-// `small_town`, with a clinic that nobody has tested, and ten results. Bo has 35 hours at School
-// indoors, where Prairie failed and Summit worked.
-//
-//                       Prairie   Summit
-//     Field outdoors    Bo
-//     Library indoors   Bo        Bo, Cy, Di
-//     Library outdoors            Di
-//     School indoors    Bo, Cy    Bo, Cy
-pub fn used_town() -> UsedTown {
-  (town, bo, cy, di) = (small_town(), joined("bo"), joined("cy"), joined("di"))
-  report(bo, square_at(town.field, :outdoors, town.prairie), :worked)
-  report(bo, square_at(town.library, :indoors, town.prairie), :worked)
-  report(di, square_at(town.library, :outdoors, town.summit), :worked)
-  for tester in [copy bo, copy cy, copy di] {
-    report(tester, square_at(town.library, :indoors, town.summit), :worked)
-  }
-
-  for tester in [copy bo, copy cy] {
-    report(tester, square_at(town.school, :indoors, town.prairie), :failed)
-    report(tester, square_at(town.school, :indoors, town.summit), :worked)
-  }
-
-  _ = bo.send(entering(bo, [PlaceHours { place_id: town.school, indoors: 35 }]))
-  UsedTown { clinic: add_place(town.admin, "Clinic"), town, bo, cy, di }
-}
 
 // Returns the residents, and then the results.
 fn figures(town: Town, listing: Listing) -> (Int, Int) {

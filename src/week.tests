@@ -1,14 +1,13 @@
 import random
 import test_tabs
-import server/scenarios { TestClient, anonymous, becomes_true, kill, start, wait }
+import server/scenarios { anonymous, becomes_true, kill, start, wait }
 import ./account { joined, signed_in }
 import ./main { play }
-import ./places { add_place, set_outdoors_only, set_place_retired }
-import ./small_town { entering, small_town }
+import ./helpers/lists { add_place, set_outdoors_only, set_place_retired }
+import ./helpers/small_town { small_town }
+import ./helpers/weeks { entering, rows_of }
 
 with scenarios
-
-fn rows_of(resident: TestClient) -> List<PlaceHours> { resident.send(Server.week.mine()) }
 
 test "a week is its owner's alone, and lasts through a restart" {
   play(() => {

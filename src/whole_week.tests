@@ -5,17 +5,18 @@ import time
 import server/scenarios { TestClient, anonymous, kill, start, wait }
 import ../share/coverage { square_at }
 import ../share/test_call { TestCall }
-import ./account { joined, signed_in }
-import ./carriers { set_carrier_retired }
+import ./account { signed_in }
+import ./carriers
 import ./main { play }
-import ./own_places { OwnPlace, add_own, own_names }
-import ./own_places_page { add_by_form, delete_by_form, rename_by_form }
+import ./own_places { OwnPlace }
 import ./people { invited }
-import ./places { add_place }
 import ./reports
-import ./small_town { Town, ann_in, entering, ranges, reporting, tested_town }
-import ./ticks { verdict_of }
 import ./week { PlaceHours }
+import ./helpers/lists { add_place, set_carrier_retired }
+import ./helpers/results { reporting }
+import ./helpers/screens { add_by_form, delete_by_form, ranges, rename_by_form, verdict_of }
+import ./helpers/small_town { Town, ann_in, tested_town }
+import ./helpers/weeks { add_own, entering, own_names, rows_of }
 
 with scenarios
 
@@ -187,7 +188,7 @@ test "nobody else is shown anything new, and Ann's Home is refused as if it neve
     expect screens_of(others) == before
 
     home = copy ann.send(Server.own_places.list())[0].id
-    blank_week = town.admin.send(Server.week.mine())
+    blank_week = rows_of(town.admin)
     for i, outsider in others {
       refusals = refusals_at(town, outsider, home, blank_week)
       expect refusals == refusals_at(town, outsider, "nowhere", blank_week)

@@ -8,7 +8,7 @@ import ./main { play }
 import ./people { id_of, invited }
 import ./reset
 import ./roles { Role }
-import ./small_town { tested_town }
+import ./helpers/small_town { tested_town }
 
 with scenarios
 

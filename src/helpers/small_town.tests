@@ -1,15 +1,12 @@
-// A town for scenes to begin from. They start on 2027-03-01.
-import calls { Edit, ExportCall, Seen }
-import test_tabs { BrowserTab, css }
-import time
+// Towns for scenes to begin from. They start on 2027-03-01.
 import server/scenarios { TestClient }
-import ../share/coverage { Outcome, Square, square_at }
-import ../share/test_call { TestCall }
-import ./account { joined, signed_in }
-import ./carriers
-import ./places { add_place }
-import ./reports
-import ./week { PlaceHours }
+import ../../share/coverage { square_at }
+import ../account { joined, signed_in }
+import ../carriers
+import ../week { PlaceHours }
+import ./lists { add_place }
+import ./results { report }
+import ./weeks { entering }
 
 pub data Town {
   admin: TestClient,
@@ -32,37 +29,6 @@ pub fn small_town() -> Town {
     prairie: admin.send(Server.carriers.add("Prairie")),
     admin,
   }
-}
-
-// Returns the call that `tester`'s page would make now.
-pub fn reporting(
-  tester: TestClient,
-  square: Square,
-  outcome: Outcome,
-  day: Str = "2027-03-01",
-  note: Str = "",
-) -> ExportCall<()> {
-  seen = Seen.of(tester.send(Server.reports.in_square(square)).mine)
-  Server.reports.send(square, seen, TestCall {
-    outcome,
-    day: time.Date.parse(day) else never,
-    note,
-  })
-}
-
-pub fn report(
-  tester: TestClient,
-  square: Square,
-  outcome: Outcome,
-  day: Str = "2027-03-01",
-  note: Str = "",
-) {
-  tester.send(reporting(tester, square, outcome, day, note))
-}
-
-pub fn withdraw_result(tester: TestClient, square: Square) {
-  seen = Seen.of(tester.send(Server.reports.in_square(square)).mine)
-  tester.send(Server.reports.withdraw(square, seen))
 }
 
 // `small_town`, after three neighbors have made test calls:
@@ -101,13 +67,30 @@ pub fn ann_in(town: Town) -> TestClient {
   ann
 }
 
-// Returns the chart's rows, as in "Summit 0 to 6 hours, Prairie 35 hours".
-pub fn ranges(tab: BrowserTab) -> Text {
-  (names, spans) = (tab.texts(css(".chart .name")), tab.texts(css(".range")))
-  List.filled_by(names.size, i => "{names[i]} {spans[i]}").join(", ")
-}
+pub data UsedTown { town: Town, clinic: Text, bo: TestClient, cy: TestClient, di: TestClient }
 
-// Returns the call that makes these rows the whole of `resident`'s week.
-pub fn entering(resident: TestClient, rows: List<PlaceHours>) -> ExportCall<List<PlaceHours>> {
-  Server.week.save(Edit.of(resident.send(Server.week.mine()), rows))
+// `small_town`, with a clinic that nobody has tested, and ten results. Bo has 35 hours at School
+// indoors, where Prairie failed and Summit worked.
+//
+//                       Prairie   Summit
+//     Field outdoors    Bo
+//     Library indoors   Bo        Bo, Cy, Di
+//     Library outdoors            Di
+//     School indoors    Bo, Cy    Bo, Cy
+pub fn used_town() -> UsedTown {
+  (town, bo, cy, di) = (small_town(), joined("bo"), joined("cy"), joined("di"))
+  report(bo, square_at(town.field, :outdoors, town.prairie), :worked)
+  report(bo, square_at(town.library, :indoors, town.prairie), :worked)
+  report(di, square_at(town.library, :outdoors, town.summit), :worked)
+  for tester in [copy bo, copy cy, copy di] {
+    report(tester, square_at(town.library, :indoors, town.summit), :worked)
+  }
+
+  for tester in [copy bo, copy cy] {
+    report(tester, square_at(town.school, :indoors, town.prairie), :failed)
+    report(tester, square_at(town.school, :indoors, town.summit), :worked)
+  }
+
+  _ = bo.send(entering(bo, [PlaceHours { place_id: town.school, indoors: 35 }]))
+  UsedTown { clinic: add_place(town.admin, "Clinic"), town, bo, cy, di }
 }
