@@ -3,10 +3,10 @@ import server/scenarios
 import ./account { joined }  // so that stet eval has it
 
 // Starts the server and runs a scene. Put any settings that the server needs here, as in "LIMIT=5".
-pub fn play(scene: fn()) { play_on_disk([], scene) }
+pub fn play(scene: fn()) { play_in_saved_town([], scene) }
 
-// Each of the `files` is a path and what it holds before the server starts.
-pub fn play_on_disk(files: [(Str, [u8])], scene: fn()) {
+// The server starts on a folder of data that an earlier release saved, as `embed` gives it.
+pub fn play_in_saved_town(folder: [(Str, [u8])], scene: fn()) {
   settings: [Str] = [
     "ADMIN_EMAIL=admin@example.com",
     "ADMIN_PASSWORD=a-password",
@@ -15,5 +15,7 @@ pub fn play_on_disk(files: [(Str, [u8])], scene: fn()) {
     "SITE_URL=https://app.example",
   ]
 
+  paths: List<Text> = folder.map(((name, _)) => "data/{name}")
+  files = List.filled_by(folder.size, i => (paths[i][..], folder[i].1))
   scenarios.run(main, settings: settings, files: files, scene)
 }

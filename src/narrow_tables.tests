@@ -1,5 +1,5 @@
 // How the grid, My week and Compare are laid out, which takes a real browser.
-import test_tabs { BoundingBox, BrowserTab, css }
+import test_tabs { css }
 import server/scenarios { TestClient }
 import ../share/coverage { Setting }
 import ./account { joined, signed_in }
@@ -7,6 +7,7 @@ import ./carriers
 import ./main { play }
 import ./ticks
 import ./week { PlaceHours }
+import ./helpers/layout { is_above, is_beside, labels }
 import ./helpers/lists { add_place }
 import ./helpers/small_town { tested_town }
 import ./helpers/weeks { add_own, enter_at, entering }
@@ -31,8 +32,8 @@ test "with six carriers on a phone, Northland takes no more lines than Summit" w
   play(() => {
     tab = ann_with_carriers(four_more).open_tab(address)
     tab.resize(390, 844)
-    northland = tab.bounding_boxes(css(".squares :not(:has(*))", text: "Northland"))[0]
-    summit = tab.bounding_boxes(css(".squares :not(:has(*))", text: "Summit"))[0]
+    northland = labels(tab, "Northland")[0]
+    summit = labels(tab, "Summit")[0]
     expect northland.height == summit.height
   })
 }
@@ -44,19 +45,6 @@ test "on a phone, the search box is clear of the totals" with test_tabs {
     totals = tab.bounding_box(css(".stats"))
     expect tab.bounding_box(css("input[type=search]")).y - (totals.y + totals.height) >= 12.0
   })
-}
-
-// Returns the boxes of whatever in the table shows just this text.
-fn labels(tab: BrowserTab, text: Str) -> List<BoundingBox> {
-  tab.bounding_boxes(css(".squares :not(:has(*))", text: text))
-}
-
-fn is_above(label: BoundingBox, square: BoundingBox) -> Bool {
-  label.y < square.y and square.x < label.x + label.width / 2.0 < square.x + square.width
-}
-
-fn is_beside(label: BoundingBox, square: BoundingBox) -> Bool {
-  label.x < square.x and square.y < label.y + label.height / 2.0 < square.y + square.height
 }
 
 // Each of these is one word, so it's broken if it takes more than one line.

@@ -7,7 +7,7 @@ import ../share/place { PlaceDetails }
 import ./account { with_new_password }
 import ./carriers
 import ./grid
-import ./main { play_on_disk }
+import ./main { play_in_saved_town }
 import ./moderation
 import ./outlook
 import ./places
@@ -15,22 +15,13 @@ import ./helpers/lists { add_place, set_carrier_retired, set_place_retired }
 
 with scenarios
 
-const state_0: [u8] = embed "../test/old_town/state.0"
-const state_1: [u8] = embed "../test/old_town/state.1"
-const state_end: [u8] = embed "../test/old_town/state.end"
+const saved_town = embed "../test/old_town/"
 
 const place_names: List<Text> = ["Feed  Store", "Feed Store", "North\nRidge", "\u{200B}"]
 const carrier_names: List<Text> = ["Basin Wireless", "Basin\u{A0}Wireless", "Big\nSky", "\u{200B}"]
 
-fn play_in_old_town(scene: fn()) {
-  play_on_disk(
-    [("data/state.0", state_0), ("data/state.1", state_1), ("data/state.end", state_end)],
-    scene,
-  )
-}
-
 test "the old town opens with its lists, and Bo finds his results and his hours" with test_tabs {
-  play_in_old_town(() => {
+  play_in_saved_town(saved_town, () => {
     admin = with_new_password("admin")
     expect admin.send(Server.places.list()).map(it => Text(it.details.name)) == place_names
     expect admin.send(Server.carriers.list()).map(it => Text(it.name)) == carrier_names
@@ -51,7 +42,7 @@ test "the old town opens with its lists, and Bo finds his results and his hours"
 }
 
 test "a moderator retires one Feed Store, edits the other, and names the invisible carrier" {
-  play_in_old_town(() => {
+  play_in_saved_town(saved_town, () => {
     (admin, bo) = (with_new_password("admin"), with_new_password("bo"))
     [second, first, ..] = admin.send(Server.places.list()) else never
     set_place_retired(admin, second.id, true)
@@ -72,7 +63,7 @@ test "a moderator retires one Feed Store, edits the other, and names the invisib
 
 test "each old name can be retired, restored, kept through an edit, and replaced" {
   at = each(0..4)
-  play_in_old_town(() => {
+  play_in_saved_town(saved_town, () => {
     admin = with_new_password("admin")
     place = copy admin.send(Server.places.list())[at]
     carrier = copy admin.send(Server.carriers.list())[at]
@@ -92,7 +83,7 @@ test "each old name can be retired, restored, kept through an edit, and replaced
 
 test "old twins don't get a third, whichever of them is retired" {
   at = each(0, 1)
-  play_in_old_town(() => {
+  play_in_saved_town(saved_town, () => {
     admin = with_new_password("admin")
     set_place_retired(admin, admin.send(Server.places.list())[at].id, true)
     set_carrier_retired(admin, admin.send(Server.carriers.list())[at].id, true)
@@ -103,7 +94,7 @@ test "old twins don't get a third, whichever of them is retired" {
 }
 
 test "the form edits the directions of a place whose name has a line break" with test_tabs {
-  play_in_old_town(() => {
+  play_in_saved_town(saved_town, () => {
     tab = with_new_password("admin").open_tab("/town")
     tab.click(css("[aria-label^='Edit North']"))
     tab.type("Where it is (optional)", "Mill Road")

@@ -2,7 +2,7 @@
 import calls { Edit }
 import random
 import test_tabs { BoundingBox, BrowserTab, css }
-import server/scenarios { TestClient, anonymous, checkpoint, wait }
+import server/scenarios { anonymous, checkpoint, wait }
 import ../share/coverage { square_at }
 import ../share/place { PlaceDetails }
 import ./account { joined, mailed_code, signed_in }
@@ -13,6 +13,7 @@ import ./places
 import ./reports
 import ./reset
 import ./week { PlaceHours }
+import ./helpers/layout { can_read, expect_all_readable, is_inside, open_at }
 import ./helpers/lists { add_place, set_carrier_retired }
 import ./helpers/results { report }
 import ./helpers/small_town { ann_in, small_town }
@@ -21,31 +22,6 @@ import ./helpers/weeks { add_own, enter_at, entering, own_names, rename_own, sav
 with scenarios
 
 const widths: [Int] = [320, 390, 1280]
-
-fn open_at(person: TestClient, address: Str, width: Int) -> BrowserTab {
-  tab = person.open_tab(address)
-  tab.resize(width, 844)
-  expect fits_window(tab)  // Asking this has the whole test run in Chromium.
-  tab
-}
-
-fn fits_window(tab: BrowserTab) -> Bool { not tab.overflows_horizontally(css("html")) }
-
-fn is_inside(inner: BoundingBox, outer: BoundingBox) -> Bool {
-  outer.x - 1.0 <= inner.x
-    and inner.x + inner.width <= outer.x + outer.width + 1.0
-    and outer.y - 1.0 <= inner.y
-    and inner.y + inner.height <= outer.y + outer.height + 1.0
-}
-
-// `tab.texts` gives words that are cut off too, so this goes by the layout.
-fn can_read(tab: BrowserTab, selector: Str, words: Str) -> Bool {
-  target = css(selector, showing: words)
-  (box, page) = (tab.bounding_box(target), tab.bounding_box(css("html")))
-  fits_window(tab)
-    and not tab.overflows_horizontally(target)
-    and 0.0 <= box.x <= page.width - box.width
-}
 
 // A test's finger can land on a button that's clipped, so this first looks for both in the message.
 fn choose(tab: BrowserTab, theirs: Str, choice: Str) {
@@ -225,20 +201,6 @@ fn Writer.text(edit self, size: Int) -> Text {
   }
 
   Text(text.first_bytes(size))
-}
-
-// Whatever holds words.
-const everything = "html, :is(main, dialog, .toasts, #notices) :is(h1, h2, p, small, strong, li, td, button, form, .form-error)"
-
-// This knows nothing of the screen, so it covers whatever is added to one.
-fn expect_all_readable(tab: BrowserTab) {
-  for width in [320, 390, 640, 770, 1000, 1280] {
-    tab.resize(width, 844)
-    expect not tab.overflows_horizontally(css(everything))
-    for box in tab.bounding_boxes(css(":is(main, dialog) :is(button, input, small)")) {
-      expect 0.0 <= box.x <= F64(width) - box.width + 1.0
-    }
-  }
 }
 
 fn press_for_message(tab: BrowserTab, button: Str) {

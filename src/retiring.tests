@@ -11,6 +11,7 @@ import ./moderation
 import ./outlook
 import ./people { invited }
 import ./places
+import ./helpers/layout { is_in_view }
 import ./helpers/lists { add_place, set_carrier_retired, set_place_retired }
 import ./helpers/results { report }
 import ./helpers/screens { ranges }
@@ -238,12 +239,6 @@ test "with no connection, nothing is asked or retired" {
   })
 }
 
-// The box of `target` is inside the window, from top to bottom as well.
-fn is_in_view(tab: BrowserTab, target: Str, width: Int, height: Int) -> Bool {
-  box = tab.bounding_box(target)
-  0.0 <= box.x <= F64(width) - box.width and 0.0 <= box.y <= F64(height) - box.height
-}
-
 test "on a phone, the question shows the name, both figures and both buttons" {
   set_time_limit(2m)
   (width, height) = each((390, 844), (320, 568))
@@ -262,7 +257,7 @@ test "on a phone, the question shows the name, both figures and both buttons" {
 
       expect not tab.overflows_horizontally(css("html, dialog[open], dialog[open] *"))
       for target in [css("dialog[open] h2"), css("dialog[open] p"), "Cancel", "Retire"] {
-        expect is_in_view(tab, target, width, height)
+        expect is_in_view(tab.bounding_box(target), width, height)
       }
 
       tab.click("Cancel")

@@ -4,24 +4,15 @@
 import test_tabs { css }
 import server/scenarios
 import ./account { with_new_password }
-import ./main { play_on_disk }
+import ./main { play_in_saved_town }
 import ./moderation
 
 with scenarios
 
-const state_0: [u8] = embed "../test/town_before_own_places/state.0"
-const state_1: [u8] = embed "../test/town_before_own_places/state.1"
-const state_end: [u8] = embed "../test/town_before_own_places/state.end"
-
-fn play_in_saved_town(scene: fn()) {
-  play_on_disk(
-    [("data/state.0", state_0), ("data/state.1", state_1), ("data/state.end", state_end)],
-    scene,
-  )
-}
+const saved_town = embed "../test/town_before_own_places/"
 
 test "the town opens whole, and Ann's chart is as it was" with test_tabs {
-  play_in_saved_town(() => {
+  play_in_saved_town(saved_town, () => {
     expect with_new_password("admin").send(Server.moderation.reports()).size == 5
     tab = with_new_password("ann").open_tab("/compare")
     expect tab.texts(css(".chart .name")) == ["Summit", "Prairie"]

@@ -3,7 +3,7 @@
 // moderator. That release ran in a scene, so that Yan's link hasn't expired when these begin.
 import server/scenarios { anonymous, wait }
 import ./account { signed_in }
-import ./main { play_on_disk }
+import ./main { play_in_saved_town }
 import ./moderation
 import ./people { id_of }
 import ./reset
@@ -11,21 +11,12 @@ import ./helpers/weeks { rows_of }
 
 with scenarios
 
-const state_0: [u8] = embed "../test/town_before_senders/state.0"
-const state_1: [u8] = embed "../test/town_before_senders/state.1"
-const state_end: [u8] = embed "../test/town_before_senders/state.end"
+const saved_town = embed "../test/town_before_senders/"
 
 const link_to_yan = "b2494cb83f0c3f53a9dcd31286fb80an"
 
-fn play_in_saved_town(scene: fn()) {
-  play_on_disk(
-    [("data/state.0", state_0), ("data/state.1", state_1), ("data/state.end", state_end)],
-    scene,
-  )
-}
-
 test "the town opens whole, and an earlier invitation works even if its sender is disabled" {
-  play_in_saved_town(() => {
+  play_in_saved_town(saved_town, () => {
     admin = signed_in("admin")
     names = admin.send(Server.people.list()).map(person => person.name)
     expect names == ["Admin", "bo", "cy", "di", "ann", "zed", "yan"]
@@ -39,7 +30,7 @@ test "the town opens whole, and an earlier invitation works even if its sender i
 }
 
 test "an earlier invitation that's sent again belongs to its new sender" {
-  play_in_saved_town(() => {
+  play_in_saved_town(saved_town, () => {
     wait(25h)  // Scenes reuse their Idempotency-Keys, so Zed's call would be taken for a repeat.
     admin = signed_in("admin")
     signed_in("zed").send(Server.people.invite("yan", "yan@example.com", :moderator))
