@@ -1,15 +1,17 @@
 // Neighbors report and withdraw at random, and after each step Ann's chart is compared with one
 // that's worked out from a plain log. This shares no code with the server's rules, on purpose.
-import calls { Seen }
+//
+// history.tests draws far more kinds of event, and so seldom withdraws a result from a square where
+// a neighbor has one too. Here three testers share six squares, and a third of the steps are
+// withdrawals.
 import random
 import server/scenarios { TestClient }
 import ../share/coverage { Outcome, Spot, Square }
 import ./account { joined }
 import ./main { play }
 import ./outlook { Outlook }
-import ./reports
 import ./week { PlaceHours }
-import ./helpers/results { report }
+import ./helpers/results { report, withdraw_result }
 import ./helpers/small_town { small_town }
 import ./helpers/weeks { entering }
 
@@ -45,8 +47,7 @@ test "a chart always agrees with the log of who said what" with scenarios {
 
 fn take_step(tester: TestClient, step: Step) {
   if step.outcome is some(outcome) { return report(tester, step.square, outcome) }
-  seen = Seen.of(tester.send(Server.reports.in_square(step.square)).mine)
-  tester.send(Server.reports.withdraw(step.square, seen))
+  withdraw_result(tester, step.square)
 }
 
 fn compare(shown: Outlook, log: [Step], longest_first: [(Spot, Int)]) {
