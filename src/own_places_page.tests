@@ -169,9 +169,10 @@ test "hours that are typed at a place go with it, if it's deleted on another dev
     tab = ann.open_tab("/week")
     tab.type("Library indoors", "5")
     tab.type("Home indoors (Only you)", "60")
+    tab.focus(each("Home indoors (Only you)", "Library indoors"))
     delete_own(ann, home)
     wait(5s)
-    expect tab.is_visible("40 of 168 hours")
+    expect tab.is_visible("40 of 168 hours") and not tab.is_visible("Dismiss")
 
     // The first press is stopped, to say that the week has changed.
     for _ in 0..2 { tab.click("Save my week") }

@@ -18,9 +18,7 @@ pub fn by_spot(rows: [PlaceHours]) -> Map<Spot, SpotHours> {
   hours
 }
 
-pub fn spots_at(place_id: Str) -> List<Spot> {
-  Setting.all.map(setting => Spot { place_id, setting })
-}
+fn spots_at(place_id: Str) -> List<Spot> { Setting.all.map(setting => Spot { place_id, setting }) }
 
 pub fn position(draft: Draft<List<PlaceHours>>, place_id: Str) -> Size? {
   draft.find_where(row => row.place_id.text() == place_id)
@@ -42,9 +40,10 @@ pub fn edited_spots(draft: Draft<List<PlaceHours>>, saved: Map<Spot, SpotHours>)
   })))
 }
 
-pub fn show_saved(edit row: Draft<PlaceHours>, setting: Setting, saved: SpotHours?) {
-  hours = saved.map(it => as_typed(it))
-  if setting is :indoors { row.indoors.set(hours) } else { row.outdoors.set(hours) }
+pub fn show_saved(edit draft: Draft<List<PlaceHours>>, saved: Map<Spot, SpotHours>, spot: Spot) {
+  edit row = draft[position(draft, spot.place_id) else return]
+  hours = saved.get(spot).map(it => as_typed(it))
+  if spot.setting is :indoors { row.indoors.set(hours) } else { row.outdoors.set(hours) }
 }
 
 // Brings the fields that aren't edited from `before` up to `week`, and returns the spots that have
@@ -68,10 +67,7 @@ pub fn catch_up(
     is_deleted = not week_ids.has(place_id) and not town_ids.has(place_id)
     for spot in spots_at(place_id) {
       if not is_deleted and now.get(spot) == was.get(spot) { continue }
-      if not edited.has(spot) and position(draft, place_id) is some(i) {
-        show_saved(edit draft[i], spot.setting, now.get(spot))
-      }
-
+      if not edited.has(spot) { show_saved(edit draft, now, spot) }
       changed.push(spot)
     }
 

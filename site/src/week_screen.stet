@@ -10,9 +10,11 @@ import ../../src/own_places { OwnPlace }
 import ../../src/places { Place }
 import ../../src/week { PlaceHours }
 import ./layout { Layout }
-import ./own_place_controls { NewOwnPlaceDialog, OwnPlacesHeader, RenameOwnPlaceDialog }
-import ./week_draft { typed_total }
-import ./week_rows { OwnRows, TownRows }
+import ./own_place_controls {
+  NewOwnPlaceDialog, OwnPlaceLabel, OwnPlacesHeader, RenameOwnPlaceDialog,
+}
+import ./week_draft { position, typed_total }
+import ./week_rows { HoursRow, RowPlace, TownLabel }
 import ./week_tracker { Tracker }
 
 view WeekScreen() at "/week" in Layout {
@@ -99,17 +101,43 @@ view WeekForm(
     autocomplete="off"
     on.submit={await save(form)}
   >
-    <OwnRows
-      all={all_own}
-      draft={edit @draft}
-      tracker={edit @tracker}
-      on.rename={on.rename(value)}
-    />
+    <ul class="list">
+      for own in all_own {
+        i = position(@draft, own.id) else continue
+        <HoursRow
+          place={RowPlace.own(own)}
+          indoors={edit @draft[i].indoors}
+          outdoors={edit @draft[i].outdoors}
+          tracker={@tracker}
+          on.answer={@tracker.answer(edit @draft, value)}
+        >
+          <OwnPlaceLabel
+            own={own}
+            on.rename={on.rename(own.id)}
+            on.deleted={@tracker.note_deletion(own.id)}
+          />
+        </HoursRow>
+      }
+    </ul>
     <h2>"The town's places"</h2>
     if saved.size == all_own.size {
       <p class="empty">"You can enter hours here once a moderator has listed the town's places."</p>
     }
-    <TownRows all={all_places} saved={saved} draft={edit @draft} tracker={edit @tracker}/>
+    <ul class="list">
+      for listed in all_places {
+        i = position(@draft, listed.id) else continue
+        has_indoor_hours = @tracker.has_indoor_hours(@draft[i])
+        <HoursRow
+          place={RowPlace.town(listed, has_indoor_hours)}
+          indoors={edit @draft[i].indoors}
+          outdoors={edit @draft[i].outdoors}
+          tracker={@tracker}
+          on.answer={@tracker.answer(edit @draft, value)}
+        >
+          <TownLabel listed={listed} has_indoor_hours={has_indoor_hours}/>
+        </HoursRow>
+      }
+    </ul>
     <SaveBar total={typed_total(@draft)} was_stopped={@tracker.has_stopped_a_save()}/>
   </form>
 }

@@ -3,7 +3,7 @@ import editing { Draft }
 import ../../share/coverage { Spot }
 import ../../share/hours { SpotHours }
 import ../../src/week { PlaceHours }
-import ./week_draft { by_spot, catch_up, edited_spots }
+import ./week_draft { by_spot, catch_up, edited_spots, show_saved }
 
 // A spot's new number is `told` if its field has it, and `asked` about if its field has another.
 pub type News = untold | told | asked
@@ -14,6 +14,8 @@ table News.after_press(self, is_edited: Bool) -> News? {
   :untold | false => some(:told)
   :asked  | false => none
 }
+
+pub type Answer = keep_mine(Spot) | use_theirs(Spot)
 
 pub type Tracker {
   // The last saved week that the fields have caught up with. One that differs from it is edited.
@@ -34,6 +36,12 @@ pub fn Tracker.is_begun(self, draft: Draft<List<PlaceHours>>) -> Bool {
 }
 
 pub fn Tracker.saved_at(self, spot: Spot) -> SpotHours? { @base_hours.get(spot) }
+
+// They may be saved, or only typed.
+pub fn Tracker.has_indoor_hours(self, row: Draft<PlaceHours>) -> Bool {
+  @base_hours.has(Spot { place_id: row.place_id.text(), setting: :indoors })
+    or not row.indoors.text().is_empty()
+}
 
 pub fn Tracker.news_at(self, spot: Spot) -> News? { @news.get(spot) }
 
@@ -75,5 +83,12 @@ pub fn Tracker.stops_save(edit self, draft: Draft<List<PlaceHours>>) -> Bool {
   not @news.is_empty()
 }
 
-// They've chosen which number to keep.
-pub fn Tracker.note_answer(edit self, spot: Spot) { _ = @news.swap_remove(spot) }
+pub fn Tracker.answer(edit self, edit draft: Draft<List<PlaceHours>>, answer: Answer) {
+  match answer {
+    :keep_mine(spot) => _ = @news.swap_remove(spot)
+    :use_theirs(spot) => {
+      show_saved(edit draft, @base_hours, spot)
+      _ = @news.swap_remove(spot)
+    }
+  }
+}
